@@ -1,0 +1,50 @@
+// The dish is a honeycomb of sites, numbered in reading order, with a rim one site thick. Its rows
+// are alternately one site longer and shorter, so each neighbor is a fixed step away in that
+// numbering, whichever row a site is in.
+
+pub const rows = 90
+
+// Every other row is shifted by half a site, so columns are half a site wide.
+pub const columns = 257
+pub const site_count = rows * columns / 2
+
+pub const east = 1
+pub const southwest = (columns - 1) / 2
+pub const southeast = (columns + 1) / 2
+
+pub type Site = Int where 0 <= it < site_count
+
+// Directions go clockwise from the east.
+pub type Direction = Int where 0 <= it < 6
+
+const steps: [i32; 6] = [east, southeast, southwest, -east, -southeast, -southwest]
+
+pub fn row(site: Site) -> Int { 2 * site / columns }
+
+pub fn column(site: Site) -> Int { 2 * site % columns }
+
+// Whether an atom may sit here, which it may anywhere but on the rim.
+pub fn is_inside(site: Site) -> Bool {
+  claim if result { southeast <= site < site_count - southeast }
+
+  1 <= row(site) < rows - 1 and 2 <= column(site) < columns - 2
+}
+
+pub fn neighbor(site: Site, direction: Direction) -> Site {
+  require southeast <= site < site_count - southeast
+
+  site + steps[direction]
+}
+
+// Whether two sites' centers are exactly one atom apart. A row is √3 times as high as a column is
+// wide, and an atom is two columns across.
+spec fn touch(a: Site, b: Site) -> Bool {
+  (across, down) = (column(a) - column(b), row(a) - row(b))
+  across * across + 3 * down * down == 4
+}
+
+// The six steps lead to just the sites that touch this one, and never wrap around an edge.
+pub proof fn neighbors_are_the_sites_that_touch(site: Site, other: Site) {
+  require is_inside(site)
+  claim touch(site, other) == any direction in 0..6 { neighbor(site, direction) == other }
+}
