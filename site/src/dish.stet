@@ -31,7 +31,7 @@ pub fn is_inside(site: Site) -> Bool {
 }
 
 pub fn neighbor(site: Site, direction: Direction) -> Site {
-  require southeast <= site < site_count - southeast
+  require is_inside(site)
 
   site + steps[direction]
 }

@@ -1,6 +1,6 @@
 // Where the atoms are. Other modules can only change a Lattice by `move`, so the rules here hold
 // whatever they do.
-import ./dish { Site, east, site_count, southeast, southwest }
+import ./dish { Direction, Site, east, site_count, southeast, southwest }
 
 part proofs/lattice
 
@@ -8,6 +8,7 @@ pub const atom_count = 4800
 
 pub type Atom = Int where 0 <= it < atom_count
 pub type Neighbors = Int where 0 <= it <= 6
+pub type BondsLost = Int where -5 <= it <= 5
 
 // `homes` has each atom's site, and `occupants` has each site's atom.
 pub type Lattice {
@@ -92,10 +93,31 @@ fn neighbors_in(occupants: [Atom?], site: Site) -> Neighbors {
     + Int(occupants[site + southeast] is not none)
 }
 
+// The bonds that the whole lattice would have if this atom were at `to`.
+pub spec fn Lattice.bonds_after(self, atom: Atom, to: Site) -> Int {
+  bonds_in(@occupants.with_item_at(@homes[atom], none).with_item_at(to, some(atom)))
+}
+
+// How many bonds a hop would cost, which is negative if it would gain some.
+pub fn Lattice.bonds_lost(self, atom: Atom, direction: Direction) -> BondsLost {
+  require dish.is_inside(@homes[atom]) and @is_vacant(dish.neighbor(@homes[atom], direction))
+  claim result == @bonds - @bonds_after(atom, dish.neighbor(@homes[atom], direction))
+
+  from = @homes[atom]
+  to = dish.neighbor(from, direction)
+  spec lifted = @occupants.with_item_at(from, none)
+  proof filling_adds_neighbors(lifted, @occupants, from)
+  proof filling_adds_neighbors(lifted, lifted.with_item_at(to, some(atom)), to)
+
+  // The atom is one of the neighbors of where it's going, but can't bond with itself.
+  @neighbors(from) - (@neighbors(to) - 1)
+}
+
 // Moves one atom to a vacant site, however far away that is.
 pub fn Lattice.move(edit self, atom: Atom, to: Site) {
   require @is_vacant(to)
   claim @homes == (old @homes).with_item_at(atom, to)
+  claim @bonds == (old self).bonds_after(atom, to)
 
   from = @homes[atom]
   spec before = @occupants

@@ -1,0 +1,71 @@
+// The one rule of motion: when an atom that tries a neighboring site gets to go there.
+import ./dish { Direction }
+import ./lattice { Atom, BondsLost, Lattice }
+
+pub const hottest = 2400
+
+// At this temperature and below, nothing moves at all.
+pub const frozen = 30
+
+pub type Kelvin = Int where 0 <= it <= hottest
+
+// A hop is made if a fair roll comes up below its chance, so chances are out of this many.
+pub const certain = 1 << 24
+
+pub type Roll = Int where 0 <= it < certain
+
+// Energies are given as temperatures. A bond is worth 0.2 eV, and every hop has to clear a ridge
+// of 0.05 eV between two sites, which is about right for silver.
+const bond_energy = 2320.0
+const ridge_energy = 580.0
+
+// Chances are looked up to the nearest step below, since a frame needs a great many of them.
+const kelvin_step = 10
+
+const chances: List<i32> =
+  List.filled_by((hottest / kelvin_step + 1) * 6, at => boltzmann(at / 6 * kelvin_step, at % 6))
+
+fn boltzmann(kelvin: Int, bonds_lost: Int) -> i32 {
+  if kelvin == 0 { return 0 }
+  energy = ridge_energy + bond_energy * F64(bonds_lost)
+  i32((F64(certain) * (-energy / F64(kelvin)).exp()).to_int_clamped(0, certain))
+}
+
+// This is Metropolis's rule: each bond that's lost makes a hop rarer by the same factor, and a hop
+// that gains bonds has only the ridge to clear.
+pub fn chance(kelvin: Kelvin, bonds_lost: BondsLost) -> Int {
+  if kelvin <= frozen { return 0 }
+  chances[kelvin / kelvin_step * 6 + max(bonds_lost, 0)]
+}
+
+// A hop goes by the cooler of its two sites. The hop back then has the same temperature, so warmth
+// by itself doesn't blow atoms one way.
+pub fn attempt(
+  edit lattice: Lattice,
+  heat: [Kelvin],
+  atom: Atom,
+  direction: Direction,
+  roll: Roll,
+) -> Bool {
+  require heat.size == dish.site_count
+  spec start = old lattice.homes[atom]
+  spec goal = dish.neighbor(start, direction)
+  spec cost = old lattice.bonds - (old lattice).bonds_after(atom, goal)
+  claim result
+    == (old lattice.is_vacant(goal) and roll < chance(min(heat[start], heat[goal]), cost))
+  claim if result {
+    lattice.homes == (old lattice.homes).with_item_at(atom, goal)
+  } else {
+    identical(lattice, old lattice)
+  }
+
+  // The cold keeps whatever was carved.
+  claim if heat[start] <= frozen { not result }
+
+  from = lattice.homes[atom]
+  to = dish.neighbor(from, direction)
+  if not lattice.is_vacant(to) { return false }
+  if roll >= chance(min(heat[from], heat[to]), lattice.bonds_lost(atom, direction)) { return false }
+  lattice.move(atom, to)
+  true
+}
