@@ -1,4 +1,5 @@
 // The one rule of motion: when an atom that tries a neighboring site gets to go there.
+import ./dice { Roll }
 import ./dish { Direction }
 import ./lattice { Atom, BondsLost, Lattice }
 
@@ -10,9 +11,7 @@ pub const frozen = 30
 pub type Kelvin = Int where 0 <= it <= hottest
 
 // A hop is made if a fair roll comes up below its chance, so chances are out of this many.
-pub const certain = 1 << 24
-
-pub type Roll = Int where 0 <= it < certain
+pub const certain = dice.sides
 
 // Energies are given as temperatures. A bond is worth 0.2 eV, and every hop has to clear a ridge
 // of 0.05 eV between two sites, which is about right for silver.

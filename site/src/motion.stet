@@ -1,0 +1,72 @@
+// Gives the atoms their turns. Every atom tries a random direction at the same average rate. Most
+// are buried or frozen, and would be sure to fail, so turns are only played out for the rest. That
+// changes how much work a second takes, but not what happens in it.
+import ./dice { Dice }
+import ./dish { Site }
+import ./hop { Kelvin }
+import ./lattice { Atom, Lattice, atom_count }
+
+// If a step would take more turns than this, it ends early, which slows every atom alike.
+const most_turns = 120_000
+
+// `time_left` is measured in tries for each atom. It dips below zero when a step overruns, and the
+// next step makes that up.
+pub type Motion { dice: Dice, time_left: F64 = 0.0 }
+
+pub fn Motion.new(seed: u32) -> Motion { Motion { dice: Dice(seed) } }
+
+// Lets each atom try `tries` times, on average, and returns how many hops were made.
+pub fn Motion.step(edit self, edit lattice: Lattice, heat: [Kelvin], tries: F64) -> Int {
+  require heat.size == dish.site_count
+  claim every atom, home in old lattice.homes {
+    if heat[home] <= hop.frozen { lattice.homes[atom] == home }
+  }
+
+  var restless = Restless.of(lattice, heat), hops = 0
+  @time_left += tries
+  for _ in 0..most_turns {
+    if @time_left <= 0.0 or restless.atoms.is_empty() { break }
+    @time_left -= 1.0 / F64(restless.atoms.size)
+    pick = @dice.below(u16(restless.atoms.size * 6))
+    atom = restless.atoms[pick / 6]
+    from = lattice.homes[atom]
+    if hop.attempt(edit lattice, heat, atom, pick % 6, @dice.roll()) {
+      hops += 1
+      restless.add_around(lattice, from)
+    } else if lattice.neighbors(from) == 6 {
+      restless.remove(pick / 6)
+    }
+  }
+
+  @time_left = min(@time_left, 0.0)
+  hops
+}
+
+// A list with every atom that could hop, once each. It may have some that have since been buried.
+type Restless { atoms: List<Atom>, is_listed: List<Bool> } where is_listed.size == atom_count
+
+fn Restless.of(lattice: Lattice, heat: [Kelvin]) -> Restless {
+  var restless = Restless { atoms: [], is_listed: List.filled(atom_count, false) }
+  for atom, home in lattice.homes {
+    if heat[home] > hop.frozen and lattice.neighbors(home) < 6 { restless.add(atom) }
+  }
+
+  restless
+}
+
+fn Restless.add(edit self, atom: Atom) {
+  if @is_listed[atom] { return }
+  @is_listed[atom] = true
+  @atoms.push(atom)
+}
+
+// A hop can only uncover the atoms round the site that it left.
+fn Restless.add_around(edit self, lattice: Lattice, gap: Site) {
+  require dish.is_inside(gap)
+
+  for direction in 0..6 {
+    if lattice.occupants[dish.neighbor(gap, direction)] is some(atom) { @add(atom) }
+  }
+}
+
+fn Restless.remove(edit self, position: Int) { @is_listed[@atoms.swap_remove(position)] = false }
