@@ -1,11 +1,91 @@
-import test_tabs { css, open_blank_tab, wait }
+import test_tabs { BrowserTab, TestColor, css, open_blank_tab, wait }
 
-test "the slab is drawn" with test_tabs {
+with test_tabs
+
+// Drawing is slow in a test, so it's off until a test looks.
+fn open_page() -> BrowserTab {
   tab = open_blank_tab()
   tab.add_gpu()
-  tab.resize(640, 400)
+  tab.resize(1100, 680)
+  tab.set_gpu_drawing(false)
   tab.visit("/")
   wait(50ms)
-  expect tab.color_at(css("canvas"), 320.0, 180.0).b > 100
-  expect tab.color_at(css("canvas"), 20.0, 20.0).b < 40
+  tab
+}
+
+fn look(tab: BrowserTab) {
+  tab.set_gpu_drawing(true)
+  wait(40ms)
+}
+
+fn run_for(tab: BrowserTab, time: Duration) {
+  tab.set_gpu_drawing(false)
+  wait(time)
+}
+
+// The pixel for a site, which is x atoms from the left of the dish. The dish is in the middle of
+// the canvas, with a margin of two atoms.
+fn pixel_of(tab: BrowserTab, x: F64, row: Int) -> (F64, F64) {
+  box = tab.bounding_box(css("canvas"))
+  scale = min(box.width / 132.0, box.height / 81.076)
+  (box.width / 2.0 + (x - 64.0) * scale, box.height / 2.0 + (F64(row) - 44.5) * 0.86603 * scale)
+}
+
+fn color_of(tab: BrowserTab, x: F64, row: Int) -> TestColor {
+  (left, top) = pixel_of(tab, x, row)
+  tab.color_at(css("canvas"), left, top)
+}
+
+fn point_at(tab: BrowserTab, x: F64, row: Int) {
+  (left, top) = pixel_of(tab, x, row)
+  tab.point_at(css("canvas"), left, top)
+}
+
+// Names what's drawn at a site, by its hue and brightness.
+fn seen_at(tab: BrowserTab, x: F64, row: Int) -> Text {
+  TestColor { r, g, b, .. } = color_of(tab, x, row)
+  if r + g + b < 150 and b < 70 { return "empty" }
+  if min(r, min(g, b)) > 180 { return "white" }
+  if r > 180 and b > g + 40 { return "pink" }
+  if r > 180 and g < 150 and b < 110 { return "orange" }
+  if r > 180 and g > 160 and b < 130 { return "gold" }
+  if g > 180 and r < 140 and g > b { return "mint" }
+  if b > 190 and g > 120 and r < 120 { return "sky" }
+  if b > 85 and g < 95 and r < 85 { return "indigo" }
+  "unknown: {r} {g} {b}"
+}
+
+test "atoms are drawn on their sites, in the color for their number of neighbors" {
+  set_time_limit(3m)
+  tab = open_page()
+  look(tab)
+  expect seen_at(tab, 64.0, 40) == "indigo"  // The bulk.
+  expect seen_at(tab, 91.5, 33) == "sky"     // A corner of the square hole.
+  expect seen_at(tab, 64.5, 13) == "mint"    // The top face.
+  expect seen_at(tab, 14.5, 39) == "gold"    // The left tip.
+  expect seen_at(tab, 1.0, 88) == "orange"   // A corner of the bed.
+  expect seen_at(tab, 64.0, 12) == "empty"
+  expect seen_at(tab, 96.0, 40) == "empty"
+}
+
+test "the floor glows under the flame, and only there, until it cools" {
+  set_time_limit(3m)
+  tab = open_page()
+  point_at(tab, 20.0, 76)
+  tab.pointer_down()
+  run_for(tab, 500ms)
+  look(tab)
+  expect color_of(tab, 20.5, 76).r > 100
+  expect color_of(tab, 108.5, 76).r < 40 and color_of(tab, 20.5, 6).r < 40
+
+  tab.pointer_up()
+  run_for(tab, 3s)
+  look(tab)
+  expect color_of(tab, 20.5, 76).r < 40
+}
+
+test "the page says so if there's no GPU" {
+  tab = open_blank_tab()
+  tab.visit("/")
+  expect tab.is_visible("This page needs WebGPU.")
 }

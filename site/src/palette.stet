@@ -3,7 +3,7 @@ import shading { Rgb, srgb }
 import ./lattice { Neighbors }
 
 // The bulk is a dim blue, and an atom gets warmer and brighter with each neighbor that it loses.
-pub const hexes: [u32; 7] = [0xffffff, 0xf28cff, 0xff5d8f, 0xff9440, 0xf5dc55, 0x3fd6c0, 0x2f4a85]
+pub const hexes: [u32; 7] = [0xffffff, 0xff6fd8, 0xff7a45, 0xffd84d, 0x5ff0d2, 0x4da3ff, 0x303f7d]
 
 const colors: List<Rgb> = hexes.map(hex => srgb(hex))
 

@@ -1,32 +1,45 @@
-// Draws the world.
+// Draws the world, from the floor up.
 import browser
 import gpu
-import graphics as g
-import shading { Camera2d, Quad, Rgb, Vec2, smoothstep, srgb }
-import ./palette
-import ./plane
+import graphics { Frame, Texture }
+import shading { Camera2d }
+import ./balls { Ball }
+import ./floor
 import ./world { World }
 
-data Ball { at: Vec2, color: Rgb }
+pub fn draw(canvas: HTMLCanvasElement, world: World, camera: Camera2d) {
+  var frame = Frame.new(canvas)
+  blur = camera.size.y / F32(frame.height)
+  atoms = balls.of(world)
+  warmths = floor.warmth_map(world.heat)
+  halos = draw_halos(edit frame, gpu.Buffer.of(atoms.filter(ball => ball.shine > 0)), camera)
 
-pub fn draw(canvas: HTMLCanvasElement, world: World) {
-  frame = g.Frame.new(canvas)
-  scale = max(plane.size.x / F32(frame.width), plane.size.y / F32(frame.height))
-  size = shading.vec2(F32(frame.width), F32(frame.height)) * scale
-  balls = world.lattice.homes.map(home => Ball {
-    at: plane.center(home),
-    color: palette.color_for(world.lattice.neighbors(home)),
-  })
-
-  frame.render_to_screen(srgb(0x080b14), (edit pass) => {
-    pass.camera = Camera2d { top_left: plane.middle - size / 2, size }
+  frame.render_to_screen(floor.table_color, (edit pass) => {
+    pass.camera = camera
+    pass.fill(pixel => floor.color_at(pixel.position_2d(), warmths, blur))
     pass.draw_quads(
-      gpu.Buffer.of(balls),
+      gpu.Buffer.of(atoms),
       :alpha,
-      ball => Quad.square(ball.at, 0.5),
-      (pixel, ball) => ball.color.with_alpha(
-        smoothstep(0.5, 0.5 - scale, (pixel.position_2d() - ball.at).length())
-      ),
+      ball => ball.quad(),
+      (pixel, ball) => ball.color_at(pixel.position_2d(), blur),
+    )
+    pass.fill_with_alpha(:add, pixel => pixel.sample(halos, pixel.uv).rgb().opaque())
+  })
+}
+
+// Only the atoms on an edge give off light. Halos are soft, so a small picture will do. Each frame
+// keeps some of the last one's, which calms the flicker of a hot edge and gives loose atoms a short
+// tail.
+fn draw_halos(edit frame: Frame, atoms: gpu.Buffer<Ball>, camera: Camera2d) -> Texture {
+  (width, height) = (frame.width.ceil_div(3), frame.height.ceil_div(3))
+  frame.render_to_persistent_texture(0, width, height, (edit pass, before) => {
+    pass.camera = camera
+    pass.fill(pixel => pixel.sample(before, pixel.uv).rgb() * 0.6)
+    pass.draw_quads(
+      atoms,
+      :add,
+      ball => ball.halo_quad(),
+      (pixel, ball) => ball.halo_at(pixel.position_2d()),
     )
   })
 }

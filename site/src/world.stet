@@ -7,7 +7,12 @@ import ./specimens { Specimen }
 
 pub const steps_per_second = 60
 
-pub type World { pub readonly lattice: Lattice, pub readonly heat: Heat = Heat(), motion: Motion }
+pub type World {
+  pub readonly lattice: Lattice,
+  pub readonly heat: Heat = Heat(),
+  pub readonly seconds: F64 = 0.0,
+  motion: Motion,
+}
 
 pub fn World.new(seed: u32) -> World {
   var world = World { lattice: Lattice(), motion: Motion(seed) }
@@ -22,6 +27,7 @@ pub fn World.load(edit self, specimen: Specimen) {
 
 // `tries` is how many hops each atom tries in this step.
 pub fn World.step(edit self, oven: Kelvin, flame: Flame?, tries: F64) {
+  @seconds += 1.0 / F64(steps_per_second)
   @heat.step(oven, flame)
   _ = @motion.step(edit @lattice, @heat.kelvins, tries)
 }

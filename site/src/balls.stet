@@ -1,0 +1,55 @@
+// An atom as it's drawn: a glossy ball, which shivers when it's warm.
+import shading { Quad, Rgb, Rgba, Vec2, Vec3, saturate, sin, smoothstep, sqrt, vec2, vec3 }
+import ./floor
+import ./palette
+import ./plane
+import ./world { World }
+
+const radius: F32 = 0.485
+const halo_radius: F32 = 3
+
+// `shine` is 0.0 in the bulk, and rises to 1.0 as an atom loses neighbors.
+pub data Ball { at: Vec2, color: Rgb, shine: F32, warmth: F32 }
+
+pub fn of(world: World) -> List<Ball> {
+  var balls = List<Ball>()
+  for atom, home in world.lattice.homes {
+    neighbors = world.lattice.neighbors(home)
+    warmth = floor.warmth_of(world.heat.kelvins[home])
+    balls.push(Ball {
+      at: plane.center(home) + shiver(atom, world.seconds) * (warmth * 0.06),
+      color: palette.color_for(neighbors),
+      shine: sqrt(F32(6 - neighbors) / 6),
+      warmth,
+    })
+  }
+
+  balls
+}
+
+// Each atom has a rhythm of its own, so that they don't all move together.
+fn shiver(atom: Int, seconds: F64) -> Vec2 {
+  phase = F64(atom) * 2.4 + seconds * F64(17 + atom % 11)
+  vec2(F32(phase.sin()), F32((phase * 1.37).cos()))
+}
+
+pub fn Ball.quad(self) -> Quad { Quad.square(@at, 0.6) }
+
+// A lamp at the top left lights the ball, and the hot floor lights its rim. `blur` is the width of
+// a pixel.
+pub fn Ball.color_at(self, point: Vec2, blur: F32) -> Rgba {
+  offset = (point - @at) / radius
+  normal = Vec3.of(offset, sqrt(saturate(1 - offset.length_squared())))
+  facing = saturate(normal.dot(vec3(-0.37, -0.46, 0.81)))
+  glint = saturate(normal.dot(vec3(-0.3, -0.37, 0.879))).powi(36) * (0.1 + @shine * 0.55)
+  shade = (0.22 + facing * facing * 0.9) * (1 - saturate(@warmth) * (1 - @shine) * 0.5)
+  lit = @color * shade + shading.gray(glint)
+  rim = floor.ember(@warmth) * ((1 - normal.z).powi(2) * 0.8 + 0.05) * (1 - @shine * 0.8)
+  (lit + rim).with_alpha(smoothstep(1 + blur, 1 - blur, offset.length()))
+}
+
+pub fn Ball.halo_quad(self) -> Quad { Quad.square(@at, halo_radius) }
+
+pub fn Ball.halo_at(self, point: Vec2) -> Rgba {
+  @color.with_alpha(smoothstep(halo_radius, 0, (point - @at).length()).powi(3) * @shine * 0.032)
+}
