@@ -1,8 +1,15 @@
 // The page.
+import ./readings { Readings }
 import ./stage { Stage }
 
 view Page() {
-  <main>
-    <Stage/>
-  </main>
+  <div class="page dark">
+    <header><h1>"Healing a Crystal"</h1></header>
+    <main>
+      <Stage/>
+    </main>
+    <aside>
+      <Readings/>
+    </aside>
+  </div>
 }

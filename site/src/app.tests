@@ -1,4 +1,6 @@
 import test_tabs { BrowserTab, TestColor, css, open_blank_tab, wait }
+import ./helpers { recount_bonds }
+import ./world { World }
 
 with test_tabs
 
@@ -88,4 +90,34 @@ test "the page says so if there's no GPU" {
   tab = open_blank_tab()
   tab.visit("/")
   expect tab.is_visible("This page needs WebGPU.")
+}
+
+fn figure(tab: BrowserTab, id: Str) -> Int {
+  tab.texts(css("#{id}")).join("").replace(",", "").replace("−", "-").to_int()
+    else panic("not a number")
+}
+
+// The legend runs from six neighbors down to none, and has both ends of every bond.
+fn expect_figures_agree(tab: BrowserTab) {
+  counts = tab.texts(css(".legend .count")).filter_map(text => text.replace(",", "").to_int())
+  var ends = 0
+  for row, count in counts { ends += (6 - row) * count }
+  expect counts.sum() == figure(tab, "atoms") == 4800
+  expect ends == 2 * figure(tab, "bonds")
+}
+
+test "the figures match the lattice, and follow it as the flame heals a scratch" {
+  set_time_limit(3m)
+  tab = open_page()
+  first = recount_bonds(World(1).lattice)
+  expect figure(tab, "bonds") == first and figure(tab, "change") == 0
+  expect_figures_agree(tab)
+  flat_chart = tab.attribute(css(".chart polyline"), "points")
+
+  point_at(tab, 47.0, 37)
+  tab.pointer_down()
+  run_for(tab, 1s)
+  expect figure(tab, "change") == figure(tab, "bonds") - first > 15
+  expect_figures_agree(tab)
+  expect tab.attribute(css(".chart polyline"), "points") != flat_chart
 }

@@ -17,7 +17,7 @@ pub fn of(world: World) -> List<Ball> {
     neighbors = world.lattice.neighbors(home)
     warmth = floor.warmth_of(world.heat.kelvins[home])
     balls.push(Ball {
-      at: plane.center(home) + shiver(atom, world.seconds) * (warmth * 0.06),
+      at: plane.center(home) + shiver(atom, world.seconds()) * (warmth * 0.06),
       color: palette.color_for(neighbors),
       shine: sqrt(F32(6 - neighbors) / 6),
       warmth,

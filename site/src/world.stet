@@ -1,16 +1,21 @@
 // The dish and all that acts on it. It lives on the CPU, and picture.stet draws it.
 import ./heat { Flame, Heat }
+import ./history { History }
 import ./hop { Kelvin }
 import ./lattice { Lattice }
 import ./motion { Motion }
 import ./specimens { Specimen }
 
 pub const steps_per_second = 60
+const steps_per_sample = steps_per_second * 60 / history.length
 
+// `first_bonds` is the bond count that the specimen began with.
 pub type World {
   pub readonly lattice: Lattice,
   pub readonly heat: Heat = Heat(),
-  pub readonly seconds: F64 = 0.0,
+  pub readonly first_bonds: Int = 0,
+  pub readonly history: History = History(0),
+  steps: Int = 0,
   motion: Motion,
 }
 
@@ -23,11 +28,16 @@ pub fn World.new(seed: u32) -> World {
 pub fn World.load(edit self, specimen: Specimen) {
   specimen.arrange(edit @lattice)
   @heat = Heat()
+  @first_bonds = @lattice.bonds
+  @history = History(@lattice.bonds)
 }
+
+pub fn World.seconds(self) -> F64 { F64(@steps) / F64(steps_per_second) }
 
 // `tries` is how many hops each atom tries in this step.
 pub fn World.step(edit self, oven: Kelvin, flame: Flame?, tries: F64) {
-  @seconds += 1.0 / F64(steps_per_second)
+  @steps += 1
   @heat.step(oven, flame)
   _ = @motion.step(edit @lattice, @heat.kelvins, tries)
+  if @steps % steps_per_sample == 0 { @history.add(@lattice.bonds) }
 }
