@@ -23,6 +23,11 @@ main { grid-area: main; display: flex; flex-direction: column; }
 canvas { position: absolute; inset: 0; width: 100%; height: 100%; touch-action: none; cursor: crosshair; }
 .stage [role=alert] { position: absolute; inset: 45% 0 auto; text-align: center; }
 
+.toolbar { display: grid; justify-items: center; gap: 0.4rem; padding: 0 1rem 0.75rem; }
+.toolbar p { margin: 0; color: var(--faint); text-align: center; }
+.choices { display: flex; flex-wrap: wrap; justify-content: center; gap: 0.25rem; }
+.choices [aria-pressed=true] { color: #07090f; background: #5ff0d2; }
+
 aside { grid-area: aside; display: flex; flex-direction: column; justify-content: safe center; gap: 1.25rem; padding: 0.75rem 1.25rem 0.75rem 0.5rem; overflow-y: auto; font-variant-numeric: tabular-nums; }
 aside section { display: grid; gap: 0.5rem; }
 

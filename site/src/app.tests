@@ -121,3 +121,30 @@ test "the figures match the lattice, and follow it as the flame heals a scratch"
   expect_figures_agree(tab)
   expect tab.attribute(css(".chart polyline"), "points") != flat_chart
 }
+
+fn drag(tab: BrowserTab, from_x: F64, to_x: F64, row: Int) {
+  point_at(tab, from_x, row)
+  tab.pointer_down()
+  point_at(tab, to_x, row)
+  tab.pointer_up()
+}
+
+test "scratching, punching and building change the picture where the pointer went" {
+  set_time_limit(3m)
+  tab = open_page()
+  tab.click("Scratch")
+  expect tab.has_text(css("#tool-hint"), "thin groove")
+  drag(tab, 30.0, 44.0, 60)
+  tab.click("Punch")
+  drag(tab, 72.0, 82.0, 42)
+  tab.click("Build")
+  drag(tab, 20.0, 40.0, 6)
+  expect figure(tab, "change") < 0
+  expect_figures_agree(tab)
+
+  run_for(tab, 1s)
+  look(tab)
+  expect seen_at(tab, 37.0, 60) == "empty" and seen_at(tab, 37.0, 56) == "indigo"
+  expect seen_at(tab, 72.0, 42) == "empty" and seen_at(tab, 82.0, 42) == "indigo"
+  expect seen_at(tab, 30.5, 5) == "mint" and seen_at(tab, 50.5, 5) == "empty"
+}

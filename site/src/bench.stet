@@ -1,21 +1,42 @@
 // The page's state: the world, and what the person is doing to it.
 import shading { Vec2 }
 import ./heat { Flame }
+import ./tools { Stroke, Tool }
 import ./world { World }
 
 pub var state = World(1)
+pub var tool = Tool.warm
 
 // Where the pointer is on the plane, if it's over the canvas.
 pub var pointer: Vec2? = none
-pub var is_pressed = false
+var is_pressed = false
 
-pub fn point_at(point: Vec2?) { @pointer = point }
+pub live radius = @tool.radius
 
-pub fn press(point: Vec2) { (@pointer, @is_pressed) = (point, true) }
+pub fn pick(choice: Tool) { @tool = choice }
+
+pub fn press(point: Vec2) {
+  (@pointer, @is_pressed) = (point, true)
+  use_tool(point, point)
+}
+
+pub fn move_to(point: Vec2) {
+  if @is_pressed and @tool.timing == :drag { use_tool(@pointer else point, point) }
+  @pointer = point
+}
 
 pub fn release() { @is_pressed = false }
 
+pub fn leave() { (@pointer, @is_pressed) = (none, false) }
+
+fn use_tool(from: Vec2, to: Vec2) { @state.apply(@tool, Stroke { from, to, radius: @radius }) }
+
+fn flame() -> Flame? {
+  if not @is_pressed or @tool != :warm { return none }
+  Flame { at: try @pointer, radius: @radius, kelvin: 800 }
+}
+
 pub fn step() {
-  flame = if @is_pressed { @pointer.map(at => Flame { at, radius: 10, kelvin: 800 }) } else { none }
-  @state.step(heat.cold, flame, 300.0)
+  if @is_pressed and @tool.timing == :hold and @pointer is some(at) { use_tool(at, at) }
+  @state.step(heat.cold, flame(), 300.0)
 }

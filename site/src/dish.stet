@@ -30,6 +30,16 @@ pub fn is_inside(site: Site) -> Bool {
   1 <= row(site) < rows - 1 and 2 <= column(site) < columns - 2
 }
 
+// The sites inside the rim that pass a test, in reading order.
+pub fn sites_where(passes: fn(Site) -> Bool) -> List<Site> {
+  var sites = List<Site>()
+  for site in 0..site_count {
+    if is_inside(site) and passes(site) { sites.push(site) }
+  }
+
+  sites
+}
+
 pub fn neighbor(site: Site, direction: Direction) -> Site {
   require is_inside(site)
 

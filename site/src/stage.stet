@@ -55,11 +55,11 @@ pub view Stage() {
       role="img"
       aria-label="A crystal in a dish, with each atom colored by its number of neighbors"
       on.mount={@screen = element}
-      on.pointerdown={bench.press(@shown.point_under(event.x, event.y))}
-      on.pointermove={bench.point_at(@shown.point_under(event.x, event.y))}
+      on.pointerdown={if event.button == 0 { bench.press(@shown.point_under(event.x, event.y)) }}
+      on.pointermove={bench.move_to(@shown.point_under(event.x, event.y))}
       on.pointerup={bench.release()}
       on.pointercancel={bench.release()}
-      on.pointerleave={bench.point_at(none)}
+      on.pointerleave={bench.leave()}
     ></canvas>
     if @has_gpu == false { <p role="alert">"This page needs WebGPU."</p> }
   </div>

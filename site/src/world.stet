@@ -1,10 +1,12 @@
 // The dish and all that acts on it. It lives on the CPU, and picture.stet draws it.
+import ./dice { Dice }
 import ./heat { Flame, Heat }
 import ./history { History }
 import ./hop { Kelvin }
 import ./lattice { Lattice }
 import ./motion { Motion }
 import ./specimens { Specimen }
+import ./tools { Stroke, Tool }
 
 pub const steps_per_second = 60
 const steps_per_sample = steps_per_second * 60 / history.length
@@ -17,10 +19,11 @@ pub type World {
   pub readonly history: History = History(0),
   steps: Int = 0,
   motion: Motion,
+  dice: Dice,
 }
 
 pub fn World.new(seed: u32) -> World {
-  var world = World { lattice: Lattice(), motion: Motion(seed) }
+  var world = World { lattice: Lattice(), motion: Motion(seed), dice: Dice(~seed) }
   world.load(:slab)
   world
 }
@@ -30,6 +33,10 @@ pub fn World.load(edit self, specimen: Specimen) {
   @heat = Heat()
   @first_bonds = @lattice.bonds
   @history = History(@lattice.bonds)
+}
+
+pub fn World.apply(edit self, tool: Tool, stroke: Stroke) {
+  tool.apply(edit @lattice, stroke, edit @dice)
 }
 
 pub fn World.seconds(self) -> F64 { F64(@steps) / F64(steps_per_second) }
