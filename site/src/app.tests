@@ -11,7 +11,7 @@ fn open_page() -> BrowserTab {
   tab.resize(1100, 680)
   tab.set_gpu_drawing(false)
   tab.visit("/")
-  wait(50ms)
+  wait(900ms)  // The atoms fly into place.
   tab
 }
 
@@ -147,4 +147,16 @@ test "scratching, punching and building change the picture where the pointer wen
   expect seen_at(tab, 37.0, 60) == "empty" and seen_at(tab, 37.0, 56) == "indigo"
   expect seen_at(tab, 72.0, 42) == "empty" and seen_at(tab, 82.0, 42) == "indigo"
   expect seen_at(tab, 30.5, 5) == "mint" and seen_at(tab, 50.5, 5) == "empty"
+}
+
+test "a ring shows the tool's reach, and chips are seen to fall to the bed" {
+  set_time_limit(3m)
+  tab = open_page()
+  tab.click("Punch")
+  drag(tab, 64.0, 64.0, 50)
+  point_at(tab, 10.0, 10)
+  run_for(tab, 400ms)
+  look(tab)
+  expect color_of(tab, 15.0, 10).r > 100 and color_of(tab, 13.0, 10).r < 40
+  expect [61.0, 62.0, 63.0, 64.0, 65.0, 66.0].any(x => color_of(tab, x, 74).r > 80)
 }

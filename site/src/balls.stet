@@ -1,30 +1,40 @@
 // An atom as it's drawn: a glossy ball, which shivers when it's warm.
-import shading { Quad, Rgb, Rgba, Vec2, Vec3, saturate, sin, smoothstep, sqrt, vec2, vec3 }
+import shading { Quad, Rgb, Rgba, Vec2, Vec3, saturate, smoothstep, sqrt, vec2, vec3 }
 import ./floor
+import ./lattice { Atom }
 import ./palette
-import ./plane
 import ./world { World }
 
-const radius: F32 = 0.485
+const resting_radius: F32 = 0.485
 const halo_radius: F32 = 3
+const flying_color = shading.srgb(0xbfd4ff)
 
 // `shine` is 0.0 in the bulk, and rises to 1.0 as an atom loses neighbors.
-pub data Ball { at: Vec2, color: Rgb, shine: F32, warmth: F32 }
+pub data Ball { at: Vec2, radius: F32, color: Rgb, shine: F32, warmth: F32 }
 
+// The atoms in flight come last, so that they're drawn over the rest.
 pub fn of(world: World) -> List<Ball> {
-  var balls = List<Ball>()
-  for atom, home in world.lattice.homes {
-    neighbors = world.lattice.neighbors(home)
-    warmth = floor.warmth_of(world.heat.kelvins[home])
-    balls.push(Ball {
-      at: plane.center(home) + shiver(atom, world.seconds()) * (warmth * 0.06),
-      color: palette.color_for(neighbors),
-      shine: sqrt(F32(6 - neighbors) / 6),
-      warmth,
-    })
+  var resting = List<Ball>(), flying = List<Ball>()
+  for atom in 0..lattice.atom_count {
+    ball = ball_for(world, atom)
+    if world.trips[atom].is_flying() { flying.push(ball) } else { resting.push(ball) }
   }
 
-  balls
+  resting.append(flying)
+  resting
+}
+
+fn ball_for(world: World, atom: Atom) -> Ball {
+  (home, trip) = (world.lattice.homes[atom], world.trips[atom])
+  neighbors = world.lattice.neighbors(home)
+  warmth = floor.warmth_of(world.heat.kelvins[home])
+  Ball {
+    at: trip.position() + shiver(atom, world.seconds()) * (warmth * 0.06),
+    radius: resting_radius * (1 + trip.height() * 0.25),
+    color: palette.color_for(neighbors).mix(flying_color, trip.height() * 0.6),
+    shine: sqrt(F32(6 - neighbors) / 6),
+    warmth,
+  }
 }
 
 // Each atom has a rhythm of its own, so that they don't all move together.
@@ -33,12 +43,12 @@ fn shiver(atom: Int, seconds: F64) -> Vec2 {
   vec2(F32(phase.sin()), F32((phase * 1.37).cos()))
 }
 
-pub fn Ball.quad(self) -> Quad { Quad.square(@at, 0.6) }
+pub fn Ball.quad(self) -> Quad { Quad.square(@at, @radius * 1.25) }
 
 // A lamp at the top left lights the ball, and the hot floor lights its rim. `blur` is the width of
 // a pixel.
 pub fn Ball.color_at(self, point: Vec2, blur: F32) -> Rgba {
-  offset = (point - @at) / radius
+  offset = (point - @at) / @radius
   normal = Vec3.of(offset, sqrt(saturate(1 - offset.length_squared())))
   facing = saturate(normal.dot(vec3(-0.37, -0.46, 0.81)))
   glint = saturate(normal.dot(vec3(-0.3, -0.37, 0.879))).powi(36) * (0.1 + @shine * 0.55)

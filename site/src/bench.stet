@@ -1,6 +1,7 @@
 // The page's state: the world, and what the person is doing to it.
 import shading { Vec2 }
 import ./heat { Flame }
+import ./ring { Ring }
 import ./tools { Stroke, Tool }
 import ./world { World }
 
@@ -8,10 +9,11 @@ pub var state = World(1)
 pub var tool = Tool.warm
 
 // Where the pointer is on the plane, if it's over the canvas.
-pub var pointer: Vec2? = none
+var pointer: Vec2? = none
 var is_pressed = false
 
-pub live radius = @tool.radius
+live radius = @tool.radius
+pub live reach = @pointer.map(at => Ring { at, radius: @radius })
 
 pub fn pick(choice: Tool) { @tool = choice }
 

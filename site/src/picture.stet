@@ -5,9 +5,10 @@ import graphics { Frame, Texture }
 import shading { Camera2d }
 import ./balls { Ball }
 import ./floor
+import ./ring { Ring }
 import ./world { World }
 
-pub fn draw(canvas: HTMLCanvasElement, world: World, camera: Camera2d) {
+pub fn draw(canvas: HTMLCanvasElement, world: World, ring: Ring?, camera: Camera2d) {
   var frame = Frame.new(canvas)
   blur = camera.size.y / F32(frame.height)
   atoms = balls.of(world)
@@ -24,6 +25,14 @@ pub fn draw(canvas: HTMLCanvasElement, world: World, camera: Camera2d) {
       (pixel, ball) => ball.color_at(pixel.position_2d(), blur),
     )
     pass.fill_with_alpha(:add, pixel => pixel.sample(halos, pixel.uv).rgb().opaque())
+    if ring is some(reach) {
+      pass.draw_quads(
+        gpu.Buffer.of([reach]),
+        :alpha,
+        one => one.quad(),
+        (pixel, one) => one.color_at(pixel.position_2d(), blur),
+      )
+    }
   })
 }
 

@@ -45,7 +45,7 @@ task play {
 
     graphics.resize_to_display(canvas)
     @shown.resize(F64(canvas.client_width), F64(canvas.client_height))
-    picture.draw(canvas, bench.state, @shown.camera())
+    picture.draw(canvas, bench.state, bench.reach, @shown.camera())
   }
 }
 

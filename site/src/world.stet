@@ -7,6 +7,7 @@ import ./lattice { Lattice }
 import ./motion { Motion }
 import ./specimens { Specimen }
 import ./tools { Stroke, Tool }
+import ./trips { Trip }
 
 pub const steps_per_second = 60
 const steps_per_sample = steps_per_second * 60 / history.length
@@ -14,6 +15,7 @@ const steps_per_sample = steps_per_second * 60 / history.length
 // `first_bonds` is the bond count that the specimen began with.
 pub type World {
   pub readonly lattice: Lattice,
+  pub readonly trips: List<Trip>,
   pub readonly heat: Heat = Heat(),
   pub readonly first_bonds: Int = 0,
   pub readonly history: History = History(0),
@@ -23,13 +25,21 @@ pub type World {
 }
 
 pub fn World.new(seed: u32) -> World {
-  var world = World { lattice: Lattice(), motion: Motion(seed), dice: Dice(~seed) }
+  lattice = Lattice()
+  var world = World {
+    lattice,
+    trips: trips.at_rest(lattice),
+    motion: Motion(seed),
+    dice: Dice(~seed),
+  }
+
   world.load(:slab)
   world
 }
 
 pub fn World.load(edit self, specimen: Specimen) {
   specimen.arrange(edit @lattice)
+  trips.launch(edit @trips, @lattice)
   @heat = Heat()
   @first_bonds = @lattice.bonds
   @history = History(@lattice.bonds)
@@ -37,6 +47,7 @@ pub fn World.load(edit self, specimen: Specimen) {
 
 pub fn World.apply(edit self, tool: Tool, stroke: Stroke) {
   tool.apply(edit @lattice, stroke, edit @dice)
+  trips.launch(edit @trips, @lattice)
 }
 
 pub fn World.seconds(self) -> F64 { F64(@steps) / F64(steps_per_second) }
@@ -46,5 +57,6 @@ pub fn World.step(edit self, oven: Kelvin, flame: Flame?, tries: F64) {
   @steps += 1
   @heat.step(oven, flame)
   _ = @motion.step(edit @lattice, @heat.kelvins, tries)
+  trips.advance(edit @trips, @lattice, tries < 1.0)
   if @steps % steps_per_sample == 0 { @history.add(@lattice.bonds) }
 }
