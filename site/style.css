@@ -15,6 +15,7 @@ html, body { margin: 0; height: 100%; background: #07090f; }
 }
 
 .page > header { grid-area: header; display: flex; flex-wrap: wrap; align-items: center; gap: 0.5rem 1.5rem; padding: 0.75rem 1.25rem 0; }
+.page > header p { flex-basis: 100%; margin: 0; color: var(--faint); }
 h1 { margin: 0; font: 500 1.5rem/1.2 Georgia, "Times New Roman", serif; }
 h2, dt { margin: 0; font-size: 0.7rem; font-weight: 600; letter-spacing: 0.08em; text-transform: uppercase; color: var(--faint); }
 

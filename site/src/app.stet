@@ -1,11 +1,27 @@
 // The page.
+import ./bench
 import ./readings { Readings }
+import ./specimens { Specimen }
 import ./stage { Stage }
 import ./toolbar { Toolbar }
 
 view Page() {
   <div class="page dark">
-    <header><h1>"Healing a Crystal"</h1></header>
+    <header>
+      <h1>"Healing a Crystal"</h1>
+      <div class="choices" role="group" aria-label="Specimen">
+        for specimen in Specimen.all {
+          <button
+            class="ghost"
+            aria-pressed={specimen == bench.state.specimen}
+            on.click={bench.load(specimen)}
+          >
+            {specimen.title}
+          </button>
+        }
+      </div>
+      <p id="specimen-hint">{bench.state.specimen.hint}</p>
+    </header>
     <main>
       <Stage/>
       <Toolbar/>

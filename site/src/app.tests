@@ -1,4 +1,5 @@
 import test_tabs { BrowserTab, TestColor, css, open_blank_tab, wait }
+import ./dish
 import ./helpers { recount_bonds }
 import ./world { World }
 
@@ -159,4 +160,24 @@ test "a ring shows the tool's reach, and chips are seen to fall to the bed" {
   look(tab)
   expect color_of(tab, 15.0, 10).r > 100 and color_of(tab, 13.0, 10).r < 40
   expect [61.0, 62.0, 63.0, 64.0, 65.0, 66.0].any(x => color_of(tab, x, 74).r > 80)
+}
+
+test "choosing a specimen lays the same atoms out anew" {
+  set_time_limit(3m)
+  tab = open_page()
+  tab.click("Mist")
+  expect tab.has_text(css("#specimen-hint"), "islands") and figure(tab, "change") == 0
+  expect_figures_agree(tab)
+
+  // Mist has atoms with every number of neighbors, so it shows the rest of the colors.
+  var mist = World(1)
+  mist.load(:mist)
+  expect figure(tab, "bonds") == recount_bonds(mist.lattice)
+  run_for(tab, 900ms)
+  look(tab)
+  for neighbors, color in ["white", "pink", "orange"] {
+    site = mist.lattice.homes.first_where(home => mist.lattice.neighbors(home) == neighbors)
+      else panic("no such atom")
+    expect seen_at(tab, F64(dish.column(site)) / 2.0, dish.row(site)) == color
+  }
 }

@@ -2,6 +2,7 @@
 import shading { Vec2 }
 import ./heat { Flame }
 import ./ring { Ring }
+import ./specimens { Specimen }
 import ./tools { Stroke, Tool }
 import ./world { World }
 
@@ -14,6 +15,8 @@ var is_pressed = false
 
 live radius = @tool.radius
 pub live reach = @pointer.map(at => Ring { at, radius: @radius })
+
+pub fn load(specimen: Specimen) { @state.load(specimen) }
 
 pub fn pick(choice: Tool) { @tool = choice }
 

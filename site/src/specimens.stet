@@ -1,12 +1,18 @@
 // The shapes that the atoms can be laid out in. Every specimen uses the same atoms, and those that
 // it doesn't need lie in a bed at the bottom of the dish.
-import shading { Vec2, abs, vec2 }
+import shading { Vec2, vec2 }
 import ./dish { Site }
 import ./lattice { Lattice, atom_count }
-import ./plane { distance_to_line }
+import ./plane
+import ./shapes
 
 pub table Specimen | title: Str  | hint: Str {
-  slab             | "Scratches" | "Hold the flame on a scratch. It pinches off into holes, and they round themselves."
+  slab             | "Scratches" | "Warm a scratch. It pinches off into holes, and they round themselves."
+  sponge           | "Gaps"      | "Scattered gaps wander until they meet, and collect into six-sided holes."
+  wires            | "Wires"     | "Thin wires break into beads. Thick ones hold out for much longer."
+  grains           | "Grains"    | "Grains that touch grow necks, and close off the pores between them."
+  cutouts          | "Shapes"    | "Round a shape off with strong heat, then cool it slowly to grow flat faces."
+  mist             | "Mist"      | "Loose atoms gather into islands, and the large ones eat the small."
 }
 
 // Moves as few atoms as it can to make the specimen.
@@ -40,19 +46,11 @@ const center = vec2(plane.middle.x, 39 * plane.row_height)
 // `point` is measured from the specimen's center.
 fn Specimen.covers(self, point: Vec2) -> Bool {
   match self {
-    :slab => in_plate(point, 50, 23) and not in_flaw(point)
+    :slab => shapes.scratched_slab(point)
+    :sponge => shapes.spongy_slab(point)
+    :wires => shapes.wires(point)
+    :grains => shapes.grains(point)
+    :cutouts => shapes.cutouts(point)
+    :mist => shapes.mist(point)
   }
-}
-
-// A long hexagon, whose sides all follow rows of atoms.
-fn in_plate(point: Vec2, half_width: F32, half_height: F32) -> Bool {
-  abs(point.y) < half_height and abs(point.x) + abs(point.y) * 0.57735 < half_width
-}
-
-fn in_flaw(point: Vec2) -> Bool {
-  distance_to_line(point, vec2(-38, 9), vec2(6, -13)) < 1.0
-    or distance_to_line(point, vec2(-24, -15), vec2(-6, 16)) < 0.7
-    or distance_to_line(point, vec2(22, -26), vec2(15, -6)) < 1.3
-    or distance_to_line(point, vec2(4, 17), vec2(22, 10)) < 0.8
-    or (abs(point.x - 32) < 5 and abs(point.y) < 5)
 }

@@ -14,6 +14,7 @@ const steps_per_sample = steps_per_second * 60 / history.length
 
 // `first_bonds` is the bond count that the specimen began with.
 pub type World {
+  pub readonly specimen: Specimen = :slab,
   pub readonly lattice: Lattice,
   pub readonly trips: List<Trip>,
   pub readonly heat: Heat = Heat(),
@@ -38,6 +39,7 @@ pub fn World.new(seed: u32) -> World {
 }
 
 pub fn World.load(edit self, specimen: Specimen) {
+  @specimen = specimen
   specimen.arrange(edit @lattice)
   trips.launch(edit @trips, @lattice)
   @heat = Heat()

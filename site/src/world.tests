@@ -15,3 +15,74 @@ test "a flame mends bonds under it, and leaves the rest of the slab alone" {
     }
   }
 }
+
+fn baked(specimen: Specimen, kelvin: Kelvin, steps: Int) -> Lattice {
+  var world = World(1)
+  world.load(specimen)
+  for _ in 0..steps { world.step(kelvin, none, 250.0) }
+  world.lattice
+}
+
+// Splits some sites into the groups that hang together.
+fn clumps(sites: [dish.Site]) -> List<List<dish.Site>> {
+  var unseen = Set.of(sites), found = List<List<dish.Site>>()
+  for first in sites {
+    if not unseen.has(first) { continue }
+    _ = unseen.swap_remove(first)
+    var clump: List<dish.Site> = [first], next = 0
+    while next < clump.size {
+      for direction in 0..6 {
+        site = dish.neighbor(clump[next], direction)
+        if unseen.has(site) {
+          _ = unseen.swap_remove(site)
+          clump.push(site)
+        }
+      }
+
+      next += 1
+    }
+
+    found.push(clump)
+  }
+
+  found
+}
+
+fn holes(lattice: Lattice) -> List<List<dish.Site>> {
+  clumps(dish.sites_where(site => lattice.is_vacant(site) and dish.row(site) < 76))
+    .filter(clump => clump.size < 1000)
+}
+
+test "thin wires break into beads, while the thickest holds" {
+  expect clumps(baked(:wires, heat.cold, 0).homes).size == 2  // The wires and the bed.
+
+  pieces = clumps(baked(:wires, 850, 90).homes)
+  expect pieces.count(piece => 8 <= piece.size <= 80 and dish.row(piece[0]) < 25) >= 8
+  expect pieces.any(
+    piece => piece.count(site => 64 <= dish.row(site) <= 74 and 40 < dish.column(site) < 216) > 350
+  )
+}
+
+test "touching grains grow necks" {
+  // This is the line between the middle grain and the one on its right.
+  neck = dish.sites_where(site => 145 <= dish.column(site) <= 146 and 30 <= dish.row(site) <= 48)
+  (before, after) = (baked(:grains, heat.cold, 0), baked(:grains, 850, 90))
+  expect neck.count(site => before.has_atom(site)) <= 5
+  expect neck.count(site => after.has_atom(site)) >= 9
+}
+
+test "scattered gaps collect into a few holes, which are nearly hexagons" {
+  set_time_limit(2m)
+  expect holes(baked(:sponge, heat.cold, 0)).size > 250
+
+  var world = World(1)
+  world.load(:sponge)
+  for step in 0..300 { world.step(900 - 2 * step, none, 250.0) }
+  large = holes(world.lattice).filter(hole => hole.size >= 15)
+  expect large.size < 30 and large.sum(hole => hole.size) > 400
+
+  // A hexagon of n sites has the fewest possible bonds across its edge, which is 2√(12n - 3).
+  edge = large.sum(hole => hole.sum(site => world.lattice.neighbors(site)))
+  least = large.sum(hole => (2.0 * F64(12 * hole.size - 3).sqrt()).to_int_clamped(0, 1000))
+  expect edge * 100 < least * 110
+}
