@@ -47,6 +47,11 @@ aside section { display: grid; gap: 0.5rem; }
 .legend text.on-dark { fill: white; }
 .legend .count { margin-left: auto; }
 
+.slider { display: grid; grid-template-columns: 1fr auto; gap: 0; font-weight: 400; }
+.slider output { grid-area: 1 / 2; color: var(--faint); }
+.slider input { grid-column: 1 / -1; width: 100%; min-height: 0; margin: 0.2rem 0; }
+aside .choices button { flex: 1; }
+
 /* On a phone, the readings go under the dish, and the page scrolls. */
 @media (max-width: 760px) {
   .page { grid-template: "header" "main" "aside" / minmax(0, 1fr); height: auto; }

@@ -1,6 +1,7 @@
 // The page.
 import ./bench
 import ./readings { Readings }
+import ./settings { Settings }
 import ./specimens { Specimen }
 import ./stage { Stage }
 import ./toolbar { Toolbar }
@@ -28,6 +29,7 @@ view Page() {
     </main>
     <aside>
       <Readings/>
+      <Settings/>
     </aside>
   </div>
 }

@@ -181,3 +181,45 @@ test "choosing a specimen lays the same atoms out anew" {
     expect seen_at(tab, F64(dish.column(site)) / 2.0, dish.row(site)) == color
   }
 }
+
+test "the oven warms the whole dish, at the pace that's chosen" {
+  set_time_limit(3m)
+  tab = open_page()
+  tab.click("Gaps")
+  tab.click("Pause")
+  tab.type("Oven", "600")
+  expect tab.is_visible("600 K")
+  run_for(tab, 400ms)
+  expect figure(tab, "change") == 0
+
+  var gained = 0
+  for pace in ["Hops", "Slow", "Fast"] {
+    tab.click(pace)
+    run_for(tab, 100ms)
+    expect figure(tab, "change") > gained
+    gained = figure(tab, "change")
+  }
+
+  expect gained > 700
+  expect_figures_agree(tab)
+}
+
+test "a hot flame boils atoms off, and a larger punch breaks more bonds" {
+  set_time_limit(3m)
+  tab = open_page()
+  tab.click("Punch")
+  drag(tab, 72.0, 72.0, 42)
+  small = figure(tab, "change")
+  tab.click("Scratches")
+  tab.type("Tool size", "200")
+  drag(tab, 72.0, 72.0, 42)
+  expect figure(tab, "change") < small < 0
+
+  tab.click("Scratches")
+  tab.click("Warm")
+  tab.type("Flame", "2400")
+  point_at(tab, 64.0, 64)
+  tab.pointer_down()
+  run_for(tab, 700ms)
+  expect figure(tab, "change") < -100
+}

@@ -2,6 +2,7 @@
 import shading { Vec2 }
 import ./heat { Flame }
 import ./ring { Ring }
+import ./settings
 import ./specimens { Specimen }
 import ./tools { Stroke, Tool }
 import ./world { World }
@@ -13,7 +14,7 @@ pub var tool = Tool.warm
 var pointer: Vec2? = none
 var is_pressed = false
 
-live radius = @tool.radius
+live radius = @tool.radius * F32(settings.size_percent) / 100
 pub live reach = @pointer.map(at => Ring { at, radius: @radius })
 
 pub fn load(specimen: Specimen) { @state.load(specimen) }
@@ -38,10 +39,10 @@ fn use_tool(from: Vec2, to: Vec2) { @state.apply(@tool, Stroke { from, to, radiu
 
 fn flame() -> Flame? {
   if not @is_pressed or @tool != :warm { return none }
-  Flame { at: try @pointer, radius: @radius, kelvin: 800 }
+  Flame { at: try @pointer, radius: @radius, kelvin: settings.flame }
 }
 
 pub fn step() {
   if @is_pressed and @tool.timing == :hold and @pointer is some(at) { use_tool(at, at) }
-  @state.step(heat.cold, flame(), 300.0)
+  @state.step(settings.oven, flame(), settings.pace.tries)
 }

@@ -54,11 +54,13 @@ pub fn World.apply(edit self, tool: Tool, stroke: Stroke) {
 
 pub fn World.seconds(self) -> F64 { F64(@steps) / F64(steps_per_second) }
 
-// `tries` is how many hops each atom tries in this step.
+// `tries` is how many hops each atom tries in this step. With none, the clock stops too.
 pub fn World.step(edit self, oven: Kelvin, flame: Flame?, tries: F64) {
-  @steps += 1
   @heat.step(oven, flame)
   _ = @motion.step(edit @lattice, @heat.kelvins, tries)
   trips.advance(edit @trips, @lattice, tries < 1.0)
+  if tries == 0.0 { return }
+
+  @steps += 1
   if @steps % steps_per_sample == 0 { @history.add(@lattice.bonds) }
 }

@@ -1,0 +1,61 @@
+// The knobs beside the dish.
+import ./heat
+import ./hop { Kelvin }
+
+// `tries` is how many hops each atom tries in a step.
+pub table Pace | title: Str | tries: F64 {
+  paused       | "Pause"    | 0.0
+  single_hops  | "Hops"     | 0.15
+  slow         | "Slow"     | 12.0
+  fast         | "Fast"     | 250.0
+}
+
+pub var flame: Kelvin = 800
+pub var oven: Kelvin = heat.cold
+pub var size_percent = 100
+pub var pace = Pace.fast
+
+pub view Settings() {
+  <section aria-label="Settings">
+    <label class="slider">
+      "Flame" <output>"{@flame.with_commas()} K"</output>
+      <input
+        type="range"
+        aria-label="Flame"
+        min="300"
+        max={hop.hottest}
+        step="20"
+        value={edit @flame}
+      />
+    </label>
+    <label class="slider">
+      "Oven" <output>"{@oven.with_commas()} K"</output>
+      <input
+        type="range"
+        aria-label="Oven"
+        min={heat.cold}
+        max={hop.hottest}
+        step="20"
+        value={edit @oven}
+      />
+    </label>
+    <label class="slider">
+      "Tool size" <output>"{@size_percent}%"</output>
+      <input
+        type="range"
+        aria-label="Tool size"
+        min="50"
+        max="200"
+        step="10"
+        value={edit @size_percent}
+      />
+    </label>
+    <div class="choices" role="group" aria-label="Pace">
+      for choice in Pace.all {
+        <button class="ghost small" aria-pressed={choice == @pace} on.click={@pace = choice}>
+          {choice.title}
+        </button>
+      }
+    </div>
+  </section>
+}
