@@ -20,8 +20,9 @@ h1 { margin: 0; font: 500 1.5rem/1.2 Georgia, "Times New Roman", serif; }
 h2, dt { margin: 0; font-size: 0.7rem; font-weight: 600; letter-spacing: 0.08em; text-transform: uppercase; color: var(--faint); }
 
 main { grid-area: main; display: flex; flex-direction: column; }
-.stage { position: relative; flex: 1; }
-canvas { position: absolute; inset: 0; width: 100%; height: 100%; touch-action: none; cursor: crosshair; }
+.stage { position: relative; flex: 1; margin: 0.4rem 0.75rem; }
+.zoom { position: absolute; top: 0; right: 0; width: 8rem; height: 3rem; }
+canvas { position: absolute; inset: 0; width: 100%; height: 100%; border-radius: var(--radius); touch-action: none; cursor: crosshair; }
 .stage [role=alert] { position: absolute; inset: 45% 0 auto; text-align: center; }
 
 .toolbar { display: grid; justify-items: center; gap: 0.4rem; padding: 0 1rem 0.75rem; }

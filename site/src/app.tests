@@ -28,19 +28,19 @@ fn run_for(tab: BrowserTab, time: Duration) {
 
 // The pixel for a site, which is x atoms from the left of the dish. The dish is in the middle of
 // the canvas, with a margin of two atoms.
-fn pixel_of(tab: BrowserTab, x: F64, row: Int) -> (F64, F64) {
+fn pixel_of(tab: BrowserTab, x: F64, row: F64, zoom: F64 = 1.0) -> (F64, F64) {
   box = tab.bounding_box(css("canvas"))
-  scale = min(box.width / 132.0, box.height / 81.076)
-  (box.width / 2.0 + (x - 64.0) * scale, box.height / 2.0 + (F64(row) - 44.5) * 0.86603 * scale)
+  scale = zoom * min(box.width / 132.0, box.height / 81.076)
+  (box.width / 2.0 + (x - 64.0) * scale, box.height / 2.0 + (row - 44.5) * 0.86603 * scale)
 }
 
 fn color_of(tab: BrowserTab, x: F64, row: Int) -> TestColor {
-  (left, top) = pixel_of(tab, x, row)
+  (left, top) = pixel_of(tab, x, F64(row))
   tab.color_at(css("canvas"), left, top)
 }
 
 fn point_at(tab: BrowserTab, x: F64, row: Int) {
-  (left, top) = pixel_of(tab, x, row)
+  (left, top) = pixel_of(tab, x, F64(row))
   tab.point_at(css("canvas"), left, top)
 }
 
@@ -222,4 +222,45 @@ test "a hot flame boils atoms off, and a larger punch breaks more bonds" {
   tab.pointer_down()
   run_for(tab, 700ms)
   expect figure(tab, "change") < -100
+}
+
+fn blue_close_up(tab: BrowserTab, x: F64, row: F64) -> Int {
+  (left, top) = pixel_of(tab, x, row, zoom: 4.0)
+  tab.color_at(css("canvas"), left, top).b
+}
+
+test "close up, bonds are drawn between atoms, and tools still act under the pointer" {
+  set_time_limit(3m)
+  tab = open_page()
+  tab.click("Zoom in")
+  tab.click("Zoom in")
+  tab.click("Show bonds")
+  tab.click("Scratch")
+  (x, y) = pixel_of(tab, 72.0, 48.0, zoom: 4.0)
+  tab.point_at(css("canvas"), x, y)
+  tab.pointer_down()
+  tab.pointer_up()
+  expect figure(tab, "change") == -6 + 2  // The chip lands on top of the bed.
+  run_for(tab, 900ms)
+  look(tab)
+
+  expect blue_close_up(tab, 72.0, 48.0) < 70   // The atom that was scratched out.
+  expect blue_close_up(tab, 73.0, 48.0) > 190  // Its neighbor.
+  expect blue_close_up(tab, 64.5, 48.0) > 100  // A bond in the bulk.
+  expect blue_close_up(tab, 64.5, 48.33) < 70  // The space between three atoms.
+}
+
+test "a pinch zooms, and doesn't carve" {
+  set_time_limit(3m)
+  tab = open_page()
+  tab.click("Carve")
+  expect tab.is_disabled("Zoom out")
+  tab.finger_down(css("canvas"), 60.0, 250.0, finger: 1)
+  tab.finger_down(css("canvas"), 300.0, 250.0, finger: 2)
+  tab.finger_move(css("canvas"), 500.0, 250.0, finger: 2)
+  tab.finger_up(finger: 1)
+  tab.finger_move(css("canvas"), 400.0, 250.0, finger: 2)
+  tab.finger_up(finger: 2)
+  expect tab.is_enabled("Zoom out")
+  expect figure(tab, "change") == 0
 }

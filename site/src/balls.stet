@@ -5,35 +5,31 @@ import ./lattice { Atom }
 import ./palette
 import ./world { World }
 
-const resting_radius: F32 = 0.485
-const halo_radius: F32 = 3
+const packed_radius: F32 = 0.485
+const shrunk_radius: F32 = 0.27
+const halo_radius: F32 = 2
 const flying_color = shading.srgb(0xbfd4ff)
 
 // `shine` is 0.0 in the bulk, and rises to 1.0 as an atom loses neighbors.
-pub data Ball { at: Vec2, radius: F32, color: Rgb, shine: F32, warmth: F32 }
+pub data Ball { at: Vec2, radius: F32, color: Rgb, shine: F32, warmth: F32, is_flying: Bool }
 
-// The atoms in flight come last, so that they're drawn over the rest.
-pub fn of(world: World) -> List<Ball> {
-  var resting = List<Ball>(), flying = List<Ball>()
-  for atom in 0..lattice.atom_count {
-    ball = ball_for(world, atom)
-    if world.trips[atom].is_flying() { flying.push(ball) } else { resting.push(ball) }
-  }
-
-  resting.append(flying)
-  resting
+// The balls are packed so that they touch, unless they're shrunk to show the bonds between them.
+pub fn of(world: World, shows_bonds: Bool) -> List<Ball> {
+  radius = if shows_bonds { shrunk_radius } else { packed_radius }
+  List.filled_by(lattice.atom_count, atom => ball_for(world, atom, radius))
 }
 
-fn ball_for(world: World, atom: Atom) -> Ball {
+fn ball_for(world: World, atom: Atom, radius: F32) -> Ball {
   (home, trip) = (world.lattice.homes[atom], world.trips[atom])
   neighbors = world.lattice.neighbors(home)
   warmth = floor.warmth_of(world.heat.kelvins[home])
   Ball {
     at: trip.position() + shiver(atom, world.seconds()) * (warmth * 0.06),
-    radius: resting_radius * (1 + trip.height() * 0.25),
+    radius: radius * (1 + trip.height() * 0.25),
     color: palette.color_for(neighbors).mix(flying_color, trip.height() * 0.6),
     shine: sqrt(F32(6 - neighbors) / 6),
     warmth,
+    is_flying: trip.is_flying(),
   }
 }
 
@@ -43,7 +39,7 @@ fn shiver(atom: Int, seconds: F64) -> Vec2 {
   vec2(F32(phase.sin()), F32((phase * 1.37).cos()))
 }
 
-pub fn Ball.quad(self) -> Quad { Quad.square(@at, @radius * 1.25) }
+pub fn Ball.quad(self) -> Quad { Quad.square(@at, @radius + 0.15) }
 
 // A lamp at the top left lights the ball, and the hot floor lights its rim. `blur` is the width of
 // a pixel.
@@ -55,11 +51,11 @@ pub fn Ball.color_at(self, point: Vec2, blur: F32) -> Rgba {
   shade = (0.22 + facing * facing * 0.9) * (1 - saturate(@warmth) * (1 - @shine) * 0.5)
   lit = @color * shade + shading.gray(glint)
   rim = floor.ember(@warmth) * ((1 - normal.z).powi(2) * 0.8 + 0.05) * (1 - @shine * 0.8)
-  (lit + rim).with_alpha(smoothstep(1 + blur, 1 - blur, offset.length()))
+  (lit + rim).with_alpha(smoothstep(@radius + blur / 2, @radius - blur / 2, (point - @at).length()))
 }
 
 pub fn Ball.halo_quad(self) -> Quad { Quad.square(@at, halo_radius) }
 
 pub fn Ball.halo_at(self, point: Vec2) -> Rgba {
-  @color.with_alpha(smoothstep(halo_radius, 0, (point - @at).length()).powi(3) * @shine * 0.032)
+  @color.with_alpha(smoothstep(halo_radius, 0, (point - @at).length()).powi(3) * @shine * 0.04)
 }

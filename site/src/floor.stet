@@ -32,12 +32,12 @@ pub fn warmth_map(heat: Heat) -> Grid<F32> {
   grid
 }
 
-// `blur` is the width of a pixel.
-pub fn color_at(point: Vec2, warmths: Grid<F32>, blur: F32) -> Rgb {
+// `blur` is the width of a pixel. The honeycomb is faint while bonds are drawn across it.
+pub fn color_at(point: Vec2, warmths: Grid<F32>, blur: F32, is_faint: Bool) -> Rgb {
   cell = point / vec2(1, 2 * plane.row_height) + vec2(0.5, 0.5)
   glow = ember(warmths.sample(cell / vec2(F32(warmths.width), F32(warmths.height)), shading.mix))
-  ridge = smoothstep(0.47 - blur, 0.5, hex_distance(point))
-  inside = dish_color.mix(ridge_color, ridge) + glow * (0.05 + ridge * 0.55)
+  ridge = smoothstep(0.47 - blur, 0.5, hex_distance(point)) * (if is_faint { 0.1 } else { 1 })
+  inside = dish_color.mix(ridge_color, ridge) + glow * (0.035 + ridge * 0.55)
 
   beyond = distance_past_rim(point)
   rim = smoothstep(0.06 + blur, 0, abs(beyond))

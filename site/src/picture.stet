@@ -1,39 +1,69 @@
 // Draws the world, from the floor up.
 import browser
 import gpu
-import graphics { Frame, Texture }
+import graphics { Frame, RenderPass, Texture }
 import shading { Camera2d }
 import ./balls { Ball }
 import ./floor
 import ./ring { Ring }
+import ./sticks { Stick }
 import ./world { World }
 
-pub fn draw(canvas: HTMLCanvasElement, world: World, ring: Ring?, camera: Camera2d) {
+pub fn draw(
+  canvas: HTMLCanvasElement,
+  world: World,
+  camera: Camera2d,
+  ring: Ring?,
+  shows_bonds: Bool,
+) {
   var frame = Frame.new(canvas)
   blur = camera.size.y / F32(frame.height)
-  atoms = balls.of(world)
+
+  // Close up, halos would only fog the gaps.
+  haze = shading.smoothstep(-10, 80, camera.size.y)
+  atoms = balls.of(world, shows_bonds)
   warmths = floor.warmth_map(world.heat)
   halos = draw_halos(edit frame, gpu.Buffer.of(atoms.filter(ball => ball.shine > 0)), camera)
 
   frame.render_to_screen(floor.table_color, (edit pass) => {
     pass.camera = camera
-    pass.fill(pixel => floor.color_at(pixel.position_2d(), warmths, blur))
-    pass.draw_quads(
-      gpu.Buffer.of(atoms),
-      :alpha,
-      ball => ball.quad(),
-      (pixel, ball) => ball.color_at(pixel.position_2d(), blur),
-    )
-    pass.fill_with_alpha(:add, pixel => pixel.sample(halos, pixel.uv).rgb().opaque())
-    if ring is some(reach) {
-      pass.draw_quads(
-        gpu.Buffer.of([reach]),
-        :alpha,
-        one => one.quad(),
-        (pixel, one) => one.color_at(pixel.position_2d(), blur),
-      )
+    pass.fill(pixel => floor.color_at(pixel.position_2d(), warmths, blur, shows_bonds))
+    if shows_bonds {
+      draw_sticks(edit pass, sticks.of(world.lattice, atoms), blur)
     }
+
+    draw_balls(edit pass, atoms.filter(ball => not ball.is_flying), blur)
+    draw_balls(edit pass, atoms.filter(ball => ball.is_flying), blur)
+    pass.fill_with_alpha(:add, pixel => pixel.sample(halos, pixel.uv).rgb().with_alpha(haze))
+    if ring is some(reach) { draw_ring(edit pass, reach, blur) }
   })
+}
+
+fn draw_sticks(edit pass: RenderPass, bonds: [Stick], blur: F32) {
+  pass.draw_quads(
+    gpu.Buffer.of(bonds),
+    :alpha,
+    stick => stick.quad(),
+    (pixel, stick) => stick.color_at(pixel.position_2d(), blur),
+  )
+}
+
+fn draw_balls(edit pass: RenderPass, atoms: [Ball], blur: F32) {
+  pass.draw_quads(
+    gpu.Buffer.of(atoms),
+    :alpha,
+    ball => ball.quad(),
+    (pixel, ball) => ball.color_at(pixel.position_2d(), blur),
+  )
+}
+
+fn draw_ring(edit pass: RenderPass, reach: Ring, blur: F32) {
+  pass.draw_quads(
+    gpu.Buffer.of([reach]),
+    :alpha,
+    ring => ring.quad(),
+    (pixel, ring) => ring.color_at(pixel.position_2d(), blur),
+  )
 }
 
 // Only the atoms on an edge give off light. Halos are soft, so a small picture will do. Each frame

@@ -14,6 +14,7 @@ pub var flame: Kelvin = 800
 pub var oven: Kelvin = heat.cold
 pub var size_percent = 100
 pub var pace = Pace.fast
+pub var shows_bonds = false
 
 pub view Settings() {
   <section aria-label="Settings">
@@ -57,5 +58,6 @@ pub view Settings() {
         </button>
       }
     </div>
+    <label><input type="checkbox" role="switch" checked={edit @shows_bonds}/>"Show bonds"</label>
   </section>
 }

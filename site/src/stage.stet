@@ -2,8 +2,11 @@
 import browser
 import gpu
 import graphics
+import extra/gestures
+import extra/zoomable/buttons
 import ./bench
 import ./picture
+import ./settings
 import ./viewport { Viewport }
 import ./world
 
@@ -12,6 +15,8 @@ const step_ms = 1000.0 / F64(world.steps_per_second)
 var screen: HTMLCanvasElement? = none
 var has_gpu: Bool? = none
 var shown = Viewport()
+var pointers = gestures.Pointers.new()
+var is_panning = false
 
 // A browser may take its GPU away, as after a long sleep, and then have none for a while. The atoms
 // are on the CPU, so they outlast that.
@@ -45,22 +50,55 @@ task play {
 
     graphics.resize_to_display(canvas)
     @shown.resize(F64(canvas.client_width), F64(canvas.client_height))
-    picture.draw(canvas, bench.state, bench.reach, @shown.camera())
+    picture.draw(canvas, bench.state, @shown.camera(), bench.reach, settings.shows_bonds)
   }
 }
 
+// One finger or the main button works the tool. A second finger or any other button moves the view.
+fn press(event: PointerEvent) {
+  @pointers.press(event)
+  @is_panning = event.button != 0 or @pointers.count() > 1
+  if @is_panning { bench.leave() } else { bench.press(@shown.point_under(event.x, event.y)) }
+}
+
+fn move(event: PointerEvent) {
+  motion = @pointers.move(event)
+  if not @is_panning {
+    bench.move_to(@shown.point_under(event.x, event.y))
+  } else if motion is some(gesture) {
+    @shown.follow(gesture)
+  }
+}
+
+fn lift(event: PointerEvent) {
+  @pointers.lift(event)
+  if @pointers.count() == 0 { @is_panning = false }
+  bench.release()
+}
+
 pub view Stage() {
+  live scale = @shown.zoom.scale
+
   <div class="stage">
     <canvas
       role="img"
       aria-label="A crystal in a dish, with each atom colored by its number of neighbors"
       on.mount={@screen = element}
-      on.pointerdown={if event.button == 0 { bench.press(@shown.point_under(event.x, event.y)) }}
-      on.pointermove={bench.move_to(@shown.point_under(event.x, event.y))}
-      on.pointerup={bench.release()}
-      on.pointercancel={bench.release()}
+      on.pointerdown={press(event)}
+      on.pointermove={move(event)}
+      on.pointerup={lift(event)}
+      on.pointercancel={lift(event)}
       on.pointerleave={bench.leave()}
+      on.contextmenu.prevent={}
+      on.wheel.prevent={@shown.follow(gestures.wheel(event, always_zooms: true))}
     ></canvas>
+    <div class="zoom">
+      <buttons.Buttons
+        can_zoom_in={@scale < viewport.most_zoom}
+        can_zoom_out={@scale > 1.0}
+        on.zoom={@shown.zoom_by(value)}
+      />
+    </div>
     if @has_gpu == false { <p role="alert">"This page needs WebGPU."</p> }
   </div>
 }
