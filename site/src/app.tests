@@ -6,12 +6,18 @@ import ./world { World }
 with test_tabs
 
 // Drawing is slow in a test, so it's off until a test looks.
-fn open_page() -> BrowserTab {
+fn open_roaming_page() -> BrowserTab {
   tab = open_blank_tab()
   tab.add_gpu()
   tab.resize(1100, 680)
   tab.set_gpu_drawing(false)
   tab.visit("/")
+  tab
+}
+
+fn open_page() -> BrowserTab {
+  tab = open_roaming_page()
+  tab.click("Let the flame roam")
   wait(900ms)  // The atoms fly into place.
   tab
 }
@@ -263,4 +269,14 @@ test "a pinch zooms, and doesn't carve" {
   tab.finger_up(finger: 2)
   expect tab.is_enabled("Zoom out")
   expect figure(tab, "change") == 0
+}
+
+test "the flame heals the slab by itself, until someone touches the dish" {
+  set_time_limit(3m)
+  tab = open_roaming_page()
+  run_for(tab, 1s)
+  expect figure(tab, "change") > 10
+
+  drag(tab, 5.0, 5.0, 5)
+  expect not tab.is_checked("Let the flame roam")
 }

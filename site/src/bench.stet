@@ -1,7 +1,8 @@
 // The page's state: the world, and what the person is doing to it.
-import shading { Vec2 }
+import shading { Vec2, vec2 }
 import ./heat { Flame }
 import ./ring { Ring }
+import ./rover { Rover }
 import ./settings
 import ./specimens { Specimen }
 import ./tools { Stroke, Tool }
@@ -14,14 +15,20 @@ pub var tool = Tool.warm
 var pointer: Vec2? = none
 var is_pressed = false
 
-live radius = @tool.radius * F32(settings.size_percent) / 100
+// It starts on the longest scratch.
+var roamer = Rover(vec2(32, 40), 1)
+
+live radius = radius_of(@tool)
 pub live reach = @pointer.map(at => Ring { at, radius: @radius })
+
+fn radius_of(choice: Tool) -> F32 { choice.radius * F32(settings.size_percent) / 100 }
 
 pub fn load(specimen: Specimen) { @state.load(specimen) }
 
 pub fn pick(choice: Tool) { @tool = choice }
 
 pub fn press(point: Vec2) {
+  settings.stop_roaming()
   (@pointer, @is_pressed) = (point, true)
   use_tool(point, point)
 }
@@ -38,11 +45,13 @@ pub fn leave() { (@pointer, @is_pressed) = (none, false) }
 fn use_tool(from: Vec2, to: Vec2) { @state.apply(@tool, Stroke { from, to, radius: @radius }) }
 
 fn flame() -> Flame? {
-  if not @is_pressed or @tool != :warm { return none }
-  Flame { at: try @pointer, radius: @radius, kelvin: settings.flame }
+  is_held = @is_pressed and @tool == :warm
+  at = if settings.flame_roams { @roamer.at } else if is_held { try @pointer } else { return none }
+  Flame { at, radius: radius_of(:warm), kelvin: settings.flame }
 }
 
 pub fn step() {
+  if settings.flame_roams and settings.pace != :paused { @roamer.step(@state.lattice) }
   if @is_pressed and @tool.timing == :hold and @pointer is some(at) { use_tool(at, at) }
   @state.step(settings.oven, flame(), settings.pace.tries)
 }

@@ -15,6 +15,9 @@ pub var oven: Kelvin = heat.cold
 pub var size_percent = 100
 pub var pace = Pace.fast
 pub var shows_bonds = false
+pub var flame_roams = true
+
+pub fn stop_roaming() { @flame_roams = false }
 
 pub view Settings() {
   <section aria-label="Settings">
@@ -58,6 +61,9 @@ pub view Settings() {
         </button>
       }
     </div>
+    <label>
+      <input type="checkbox" role="switch" checked={edit @flame_roams}/>"Let the flame roam"
+    </label>
     <label><input type="checkbox" role="switch" checked={edit @shows_bonds}/>"Show bonds"</label>
   </section>
 }

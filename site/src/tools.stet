@@ -45,13 +45,10 @@ fn cut(edit lattice: Lattice, stroke: Stroke, share: F32, edit dice: Dice) {
   carry(edit lattice, chips, landings)
 }
 
-// The bed is whatever lies in this row or below it.
-const bed_row = 76
-
 fn build(edit lattice: Lattice, stroke: Stroke) {
   gaps = dish.sites_where(site => lattice.is_vacant(site) and stroke.covers(site))
   spares = dish.sites_where(
-    site => dish.row(site) >= bed_row and lattice.has_atom(site) and not stroke.covers(site)
+    site => dish.row(site) >= dish.bed_row and lattice.has_atom(site) and not stroke.covers(site)
   )
   carry(edit lattice, spares, gaps)
 }

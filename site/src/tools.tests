@@ -8,7 +8,7 @@ fn slab() -> Lattice {
   lattice
 }
 
-fn in_bed(lattice: Lattice) -> Int { lattice.homes.count(home => dish.row(home) >= bed_row) }
+fn in_bed(lattice: Lattice) -> Int { lattice.homes.count(home => dish.row(home) >= dish.bed_row) }
 
 fn atoms_under(lattice: Lattice, stroke: Stroke) -> Int {
   lattice.homes.count(home => stroke.covers(home))

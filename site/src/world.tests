@@ -49,7 +49,7 @@ fn clumps(sites: [dish.Site]) -> List<List<dish.Site>> {
 }
 
 fn holes(lattice: Lattice) -> List<List<dish.Site>> {
-  clumps(dish.sites_where(site => lattice.is_vacant(site) and dish.row(site) < 76))
+  clumps(dish.sites_where(site => lattice.is_vacant(site) and dish.row(site) < dish.bed_row))
     .filter(clump => clump.size < 1000)
 }
 
