@@ -53,6 +53,11 @@ aside section { display: grid; gap: 0.5rem; }
 .slider input { grid-column: 1 / -1; width: 100%; min-height: 0; margin: 0.2rem 0; }
 aside .choices button { flex: 1; }
 
+/* Where there's room, the zoom buttons go beside the tools, and cover none of the dish. */
+@media (min-width: 1150px) {
+  .zoom { top: 100%; }
+}
+
 /* On a phone, the readings go under the dish, and the page scrolls. */
 @media (max-width: 760px) {
   .page { grid-template: "header" "main" "aside" / minmax(0, 1fr); height: auto; }

@@ -7,7 +7,7 @@ import ./stage { Stage }
 import ./toolbar { Toolbar }
 
 view Page() {
-  <div class="page dark">
+  <div class="page dark" on.pointerdown={bench.end_tour()} on.keydown={bench.end_tour()}>
     <header>
       <h1>"Healing a Crystal"</h1>
       <div class="choices" role="group" aria-label="Specimen">
@@ -15,7 +15,7 @@ view Page() {
           <button
             class="ghost"
             aria-pressed={specimen == bench.state.specimen}
-            on.click={bench.load(specimen)}
+            on.click={bench.choose(specimen)}
           >
             {specimen.title}
           </button>

@@ -1,4 +1,4 @@
-import test_tabs { BrowserTab, TestColor, css, open_blank_tab, wait }
+import test_tabs { BrowserTab, TestColor, css, open_blank_tab, open_tab, wait }
 import ./dish
 import ./helpers { recount_bonds }
 import ./world { World }
@@ -18,7 +18,7 @@ fn open_roaming_page() -> BrowserTab {
 fn open_page() -> BrowserTab {
   tab = open_roaming_page()
   tab.click("Let the flame roam")
-  wait(900ms)  // The atoms fly into place.
+  wait(50ms)
   tab
 }
 
@@ -279,4 +279,18 @@ test "the flame heals the slab by itself, until someone touches the dish" {
 
   drag(tab, 5.0, 5.0, 5)
   expect not tab.is_checked("Let the flame roam")
+}
+
+test "a page that's left alone tours the specimens, but one that's been touched stays put" {
+  set_time_limit(3m)
+  tab = open_tab("/")
+  chosen = css("header [aria-pressed=true]")
+  wait(46s)
+  expect tab.texts(chosen) == ["Gaps"]
+  wait(5 * 45s)
+  expect tab.texts(chosen) == ["Scratches"]
+
+  tab.click("Carve")
+  wait(5m)
+  expect tab.texts(chosen) == ["Scratches"]
 }

@@ -8,7 +8,7 @@ import ./world { World }
 const packed_radius: F32 = 0.485
 const shrunk_radius: F32 = 0.27
 const halo_radius: F32 = 2
-const flying_color = shading.srgb(0xbfd4ff)
+const flying_color = shading.srgb(0x7fb2ff)
 
 // `shine` is 0.0 in the bulk, and rises to 1.0 as an atom loses neighbors.
 pub data Ball { at: Vec2, radius: F32, color: Rgb, shine: F32, warmth: F32, is_flying: Bool }

@@ -18,12 +18,30 @@ var is_pressed = false
 // It starts on the longest scratch.
 var roamer = Rover(vec2(32, 40), 1)
 
+var is_touring = true
+
 live radius = radius_of(@tool)
 pub live reach = @pointer.map(at => Ring { at, radius: @radius })
 
 fn radius_of(choice: Tool) -> F32 { choice.radius * F32(settings.size_percent) / 100 }
 
-pub fn load(specimen: Specimen) { @state.load(specimen) }
+pub fn choose(specimen: Specimen) {
+  end_tour()
+  @state.load(specimen)
+}
+
+// A page that's only being watched shows each specimen in turn. That ends for good at the first
+// touch or key, so nobody's carving is swept away.
+task tour {
+  run while @is_touring
+
+  loop {
+    await sleep(45s)
+    @state.load(@state.specimen.next())
+  }
+}
+
+pub fn end_tour() { @is_touring = false }
 
 pub fn pick(choice: Tool) { @tool = choice }
 

@@ -15,6 +15,8 @@ pub table Specimen | title: Str  | hint: Str {
   mist             | "Mist"      | "Loose atoms gather into islands, and the large ones eat the small."
 }
 
+pub fn Specimen.next(self) -> Specimen { Specimen.all[(Int(self) + 1) % Specimen.all.size] }
+
 // Moves as few atoms as it can to make the specimen.
 pub fn Specimen.arrange(self, edit lattice: Lattice) {
   wanted = @sites()

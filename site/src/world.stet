@@ -35,6 +35,9 @@ pub fn World.new(seed: u32) -> World {
   }
 
   world.load(:slab)
+
+  // The first picture is of the finished slab, and not of its atoms on their way.
+  world.trips = trips.at_rest(world.lattice)
   world
 }
 
