@@ -24,7 +24,11 @@ fn ball_for(world: World, atom: Atom, radius: F32) -> Ball {
   neighbors = world.lattice.neighbors(home)
   warmth = floor.warmth_of(world.heat.kelvins[home])
   Ball {
-    at: trip.position() + shiver(atom, world.seconds()) * (warmth * 0.06),
+    at: if warmth > 0 {
+      trip.position() + shiver(atom, world.seconds()) * (warmth * 0.06)
+    } else {
+      trip.position()
+    },
     radius: radius * (1 + trip.height() * 0.25),
     color: palette.color_for(neighbors).mix(flying_color, trip.height() * 0.6),
     shine: sqrt(F32(6 - neighbors) / 6),

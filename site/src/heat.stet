@@ -25,6 +25,8 @@ pub fn Heat.step(edit self, oven: Kelvin, flame: Flame?) {
 
 // A flame is evenly hot in its middle, and fades out a little way past its radius.
 fn Flame.warmth_at(self, point: Vec2, oven: Kelvin) -> Kelvin {
-  share = smoothstep(@radius * 1.5, @radius * 0.6, (point - @at).length())
+  reach = @radius * 1.5
+  if (point.y - @at.y).abs() > reach { return oven }
+  share = smoothstep(reach, @radius * 0.6, (point - @at).length())
   (F32(oven) + F32(max(@kelvin - oven, 0)) * share).to_int_clamped(0, hop.hottest)
 }

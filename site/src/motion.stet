@@ -7,7 +7,7 @@ import ./hop { Kelvin }
 import ./lattice { Atom, Lattice, atom_count }
 
 // If a step would take more turns than this, it ends early, which slows every atom alike.
-const most_turns = 120_000
+const most_turns = 90_000
 
 // `time_left` is measured in tries for each atom. It dips below zero when a step overruns, and the
 // next step makes that up.
@@ -28,13 +28,14 @@ pub fn Motion.step(edit self, edit lattice: Lattice, heat: [Kelvin], tries: F64)
     if @time_left <= 0.0 or restless.atoms.is_empty() { break }
     @time_left -= 1.0 / F64(restless.atoms.size)
     pick = @dice.below(u16(restless.atoms.size * 6))
-    atom = restless.atoms[pick / 6]
+    (atom, direction) = (restless.atoms[pick / 6], pick % 6)
     from = lattice.homes[atom]
-    if hop.attempt(edit lattice, heat, atom, pick % 6, @dice.roll()) {
+    if lattice.has_atom(dish.neighbor(from, direction)) {
+      // Dropping a buried atom only saves work, so it's enough to look now and then.
+      if direction == 0 and lattice.neighbors(from) == 6 { restless.remove(pick / 6) }
+    } else if hop.attempt(edit lattice, heat, atom, direction, @dice.roll()) {
       hops += 1
       restless.add_around(lattice, from)
-    } else if lattice.neighbors(from) == 6 {
-      restless.remove(pick / 6)
     }
   }
 

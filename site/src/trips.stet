@@ -38,8 +38,9 @@ pub fn launch(edit trips: List<Trip>, lattice: Lattice) {
 // Moves every trip on by a step, and follows the hops that were made in it. When hops come too fast
 // to watch, gliding would only smear the edges, so the atoms are drawn just where they are.
 pub fn advance(edit trips: List<Trip>, lattice: Lattice, glides: Bool) {
-  for atom, edit trip in trips {
-    to = lattice.homes[atom]
+  for atom, to in lattice.homes {
+    if to == trips[atom].to and trips[atom].progress == 1 { continue }
+    edit trip = trips[atom]
     if to != trip.to and not trip.is_flying() {
       trip = Trip {
         from: trip.position(),

@@ -64,11 +64,13 @@ test "thin wires break into beads, while the thickest holds" {
 }
 
 test "touching grains grow necks" {
-  // This is the line between the middle grain and the one on its right.
-  neck = dish.sites_where(site => 145 <= dish.column(site) <= 146 and 30 <= dish.row(site) <= 48)
-  (before, after) = (baked(:grains, heat.cold, 0), baked(:grains, 850, 90))
-  expect neck.count(site => before.has_atom(site)) <= 5
-  expect neck.count(site => after.has_atom(site)) >= 9
+  // These sites make four upright lines, which cross twelve of the necks between grains.
+  lines = dish.sites_where(
+    site => dish.column(site) is 73 | 74 | 109 | 110 | 145 | 146 | 181 | 182 and dish.row(site) < 70
+  )
+  (before, after) = (baked(:grains, heat.cold, 0), baked(:grains, 850, 120))
+  expect 12 <= lines.count(site => before.has_atom(site)) <= 12 * 5
+  expect lines.count(site => after.has_atom(site)) >= 12 * 9
 }
 
 test "scattered gaps collect into a few holes, which are nearly hexagons" {
