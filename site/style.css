@@ -15,9 +15,9 @@ html, body { margin: 0; height: 100%; background: #07090f; }
 }
 
 .page > header { grid-area: header; display: flex; flex-wrap: wrap; align-items: center; gap: 0.5rem 1.5rem; padding: 0.75rem 1.25rem 0; }
-.page > header p { flex-basis: 100%; margin: 0; color: var(--faint); }
+.page > header > p { flex-basis: 100%; margin: 0; color: var(--faint); }
 h1 { margin: 0; font: 500 1.5rem/1.2 Georgia, "Times New Roman", serif; }
-h2, dt { margin: 0; font-size: 0.7rem; font-weight: 600; letter-spacing: 0.08em; text-transform: uppercase; color: var(--faint); }
+aside h2, aside dt, .help h3, .odds dt { margin: 0; font-size: 0.7rem; font-weight: 600; letter-spacing: 0.08em; text-transform: uppercase; color: var(--faint); }
 
 main { grid-area: main; display: flex; flex-direction: column; }
 .stage { position: relative; flex: 1; margin: 0.4rem 0.75rem; }
@@ -53,6 +53,16 @@ aside section { display: grid; gap: 0.5rem; }
 .slider input { grid-column: 1 / -1; width: 100%; min-height: 0; margin: 0.2rem 0; }
 aside .choices button { flex: 1; }
 
+.help-button { margin-left: auto; }
+.help { width: 36rem; border-color: var(--line); background: #0f1526; }
+.help[open] { display: grid; gap: 0.75rem; }
+.help header { display: flex; align-items: center; justify-content: space-between; margin: 0; }
+.help :is(h2, p) { margin: 0; }
+.help dl.shortcuts { display: block; columns: 2 12rem; column-gap: 2rem; }
+.odds { display: flex; flex-wrap: wrap; justify-content: space-between; gap: 0.5rem 1rem; margin: 0; }
+.odds dt { letter-spacing: 0; text-transform: none; font-size: 0.85rem; font-weight: 400; }
+.odds dd { margin: 0; font-size: 1.2rem; color: #5ff0d2; }
+
 /* Where there's room, the zoom buttons go beside the tools, and cover none of the dish. */
 @media (min-width: 1150px) {
   .zoom { top: 100%; }
@@ -63,4 +73,8 @@ aside .choices button { flex: 1; }
   .page { grid-template: "header" "main" "aside" / minmax(0, 1fr); height: auto; }
   .stage { flex: none; aspect-ratio: 1.25; }
   aside { padding-left: 1.25rem; }
+  .page > header { column-gap: 0; }
+  .page > header > :is(.choices, p) { order: 1; }
+  .choices { width: 100%; gap: 0; }
+  .choices button { flex: auto; flex-direction: column; gap: 0.1rem; height: auto; padding: 0.4rem 0.3rem; }
 }

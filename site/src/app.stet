@@ -1,5 +1,7 @@
 // The page.
 import ./bench
+import ./commands
+import ./help { Help }
 import ./readings { Readings }
 import ./settings { Settings }
 import ./specimens { Specimen }
@@ -7,7 +9,7 @@ import ./stage { Stage }
 import ./toolbar { Toolbar }
 
 view Page() {
-  <div class="page dark" on.pointerdown={bench.end_tour()} on.keydown={bench.end_tour()}>
+  <div class="page dark" on.pointerdown={bench.end_tour()} on.keydown={commands.press(event)}>
     <header>
       <h1>"Healing a Crystal"</h1>
       <div class="choices" role="group" aria-label="Specimen">
@@ -21,6 +23,7 @@ view Page() {
           </button>
         }
       </div>
+      <Help/>
       <p id="specimen-hint">{bench.state.specimen.hint}</p>
     </header>
     <main>

@@ -294,3 +294,46 @@ test "a page that's left alone tours the specimens, but one that's been touched 
   wait(5m)
   expect tab.texts(chosen) == ["Scratches"]
 }
+
+test "the help gives the odds at the flame's temperature" {
+  tab = open_tab("/")
+  tab.type("Flame", "1160")
+  tab.click("How it works")
+
+  // These are e to the powers 0.5, 2.5, 4.5 and 6.5.
+  expect tab.texts(css(".odds dd")) == ["1 in 1.6", "1 in 12", "1 in 90", "1 in 665"]
+  tab.click("Close")
+  expect tab.count(css(".odds")) == 0
+}
+
+test "keys pick a tool, pause, and show the bonds" {
+  tab = open_tab("/")
+  tab.click("Slow")
+  for key in ["3", "p", "b"] { tab.press(key) }
+  expect tab.texts(css("[aria-pressed=true]")) == ["Scratches", "Punch", "Pause"]
+  expect tab.is_checked("Show bonds")
+
+  tab.press("p")
+  expect tab.texts(css("aside [aria-pressed=true]")) == ["Slow"]
+}
+
+test "the atoms outlast a lost GPU, and R starts the specimen over" {
+  set_time_limit(3m)
+  tab = open_page()
+  tab.click("Punch")
+  drag(tab, 72.0, 72.0, 42)
+  tab.lose_gpu(1s)
+  run_for(tab, 3200ms)
+  look(tab)
+  expect seen_at(tab, 72.0, 42) == "empty" and seen_at(tab, 82.0, 42) == "indigo"
+
+  tab.press("r")
+  expect figure(tab, "bonds") == World(1).lattice.bonds
+}
+
+test "the page fits a phone" {
+  tab = open_tab("/")
+  tab.resize(390, 800)
+  expect not tab.overflows_horizontally(css("html"))
+  expect tab.bounding_box(css("canvas")).width > 350.0 and tab.bounding_box("Build").y < 600.0
+}

@@ -17,6 +17,20 @@ pub var pace = Pace.fast
 pub var shows_bonds = false
 pub var flame_roams = true
 
+// The pace to go back to after a pause.
+var running_pace = Pace.fast
+
+fn set_pace(choice: Pace) {
+  @pace = choice
+  if choice != :paused { @running_pace = choice }
+}
+
+pub fn toggle_pause() {
+  set_pace(if @pace == :paused { @running_pace } else { :paused })
+}
+
+pub fn toggle_bonds() { @shows_bonds = not @shows_bonds }
+
 pub fn stop_roaming() { @flame_roams = false }
 
 pub view Settings() {
@@ -56,7 +70,7 @@ pub view Settings() {
     </label>
     <div class="choices" role="group" aria-label="Pace">
       for choice in Pace.all {
-        <button class="ghost small" aria-pressed={choice == @pace} on.click={@pace = choice}>
+        <button class="ghost small" aria-pressed={choice == @pace} on.click={set_pace(choice)}>
           {choice.title}
         </button>
       }

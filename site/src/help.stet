@@ -1,0 +1,58 @@
+// The sheet that explains the rule, with the odds that it gives at the flame's temperature.
+import icons { Icon }
+import widgets/dialog
+import widgets/shortcuts
+import ./commands
+import ./hop
+import ./lattice { BondsLost }
+import ./settings
+
+pub view Help() {
+  var is_open = false
+
+  <button class="ghost help-button" on.click={@is_open = true}>
+    <Icon name={icons.book_open}/>"How it works"
+  </button>
+  if @is_open {
+    <dialog.Dialog class="help" aria-label="How it works" on.close={@is_open = false}>
+      <header>
+        <h2>"How it works"</h2>
+        <button class="ghost small" on.click={@is_open = false}>"Close"</button>
+      </header>
+      <p>
+        "Every atom keeps trying to hop into one of the six sites round it. If that site is empty, "
+        "the chance depends on two things alone: how warm it is there, and how many bonds the atom would lose."
+      </p>
+      <h3>"The chance of a hop at {settings.flame.with_commas()} K"</h3>
+      <dl class="odds">
+        for lost in 0..=3 {
+          <div>
+            <dt>
+              if lost == 0 { "Loses none" } else { "Loses {lost}" }
+            </dt>
+            <dd>{odds(lost)}</dd>
+          </div>
+        }
+      </dl>
+      <p>
+        "So atoms leave bumps and corners, and stay in nooks. Nothing else rounds off a scratch or "
+        "breaks a wire. Flat faces grow best near 550\u{a0}K, edges get rough by 1,000\u{a0}K, and above about "
+        "2,100\u{a0}K the crystal boils away. Boil it in the oven, then cool it quickly or slowly, and compare."
+      </p>
+      <h3>"Keys"</h3>
+      <shortcuts.Sheet commands={commands.all}/>
+      <p>"Scroll or pinch to zoom. Drag with the right button or two fingers to move about."</p>
+    </dialog.Dialog>
+  }
+}
+
+fn odds(lost: BondsLost) -> Text {
+  chance = hop.chance(settings.flame, lost)
+  if chance == 0 { return "never" }
+  one_in = F64(hop.certain) / F64(chance)
+  if one_in < 10.0 {
+    "1 in {one_in.to_fixed(1)}"
+  } else {
+    "1 in {(hop.certain / chance).with_commas()}"
+  }
+}
