@@ -78,6 +78,7 @@ pub fn Lattice.is_vacant(self, site: Site) -> Bool { not @has_atom(site) and dis
 
 pub fn Lattice.neighbors(self, site: Site) -> Neighbors {
   require dish.is_inside(site)
+  claim result == [0, 1, 2, 3, 4, 5].count(direction => @has_atom(dish.neighbor(site, direction)))
 
   neighbors_in(@occupants, site)
 }
