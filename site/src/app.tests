@@ -93,6 +93,17 @@ test "the floor glows under the flame, and only there, until it cools" {
   expect color_of(tab, 20.5, 76).r < 40
 }
 
+test "even the hottest oven leaves the atoms' colors clear" {
+  set_time_limit(3m)
+  tab = open_page()
+  tab.click("Pause")
+  tab.type("Oven", "2400")
+  run_for(tab, 700ms)
+  look(tab)
+  expect 70 < color_of(tab, 20.5, 76).r < 160
+  expect seen_at(tab, 64.5, 13) == "mint"
+}
+
 test "the page says so if there's no GPU" {
   tab = open_blank_tab()
   tab.visit("/")

@@ -11,7 +11,7 @@ const halo_radius: F32 = 2
 const flying_color = shading.srgb(0x7fb2ff)
 
 // `shine` is 0.0 in the bulk, and rises to 1.0 as an atom loses neighbors.
-pub data Ball { at: Vec2, radius: F32, color: Rgb, shine: F32, warmth: F32, is_flying: Bool }
+pub data Ball { at: Vec2, radius: F32, color: Rgb, shine: F32, glow: F32, is_flying: Bool }
 
 // The balls are packed so that they touch, unless they're shrunk to show the bonds between them.
 pub fn of(world: World, shows_bonds: Bool) -> List<Ball> {
@@ -32,7 +32,7 @@ fn ball_for(world: World, atom: Atom, radius: F32) -> Ball {
     radius: radius * (1 + trip.height() * 0.25),
     color: palette.color_for(neighbors).mix(flying_color, trip.height() * 0.6),
     shine: sqrt(F32(6 - neighbors) / 6),
-    warmth,
+    glow: floor.glow_at(world.heat, home),
     is_flying: trip.is_flying(),
   }
 }
@@ -52,9 +52,9 @@ pub fn Ball.color_at(self, point: Vec2, blur: F32) -> Rgba {
   normal = Vec3.of(offset, sqrt(saturate(1 - offset.length_squared())))
   facing = saturate(normal.dot(vec3(-0.37, -0.46, 0.81)))
   glint = saturate(normal.dot(vec3(-0.3, -0.37, 0.879))).powi(36) * (0.1 + @shine * 0.55)
-  shade = (0.22 + facing * facing * 0.9) * (1 - saturate(@warmth) * (1 - @shine) * 0.5)
+  shade = (0.22 + facing * facing * 0.9) * (1 - saturate(@glow) * (1 - @shine) * 0.5)
   lit = @color * shade + shading.gray(glint)
-  rim = floor.ember(@warmth) * ((1 - normal.z).powi(2) * 0.8 + 0.05) * (1 - @shine * 0.8)
+  rim = floor.ember(@glow) * ((1 - normal.z).powi(2) * 0.8 + 0.05) * (1 - @shine * 0.8)
   (lit + rim).with_alpha(smoothstep(@radius + blur / 2, @radius - blur / 2, (point - @at).length()))
 }
 

@@ -12,30 +12,37 @@ const dish_color = srgb(0x0b0f1b)
 const ridge_color = srgb(0x151c30)
 const rim_color = srgb(0x35415f)
 
-// Warmth is 0.0 in the cold, and 1.0 at 1,000 K.
-pub fn warmth_of(kelvin: Kelvin) -> F32 { F32(max(kelvin - heat.cold, 0)) / F32(1000 - heat.cold) }
+// Warmth is 0.0 in the cold, about 0.8 at the flame's usual heat, and 1.35 at the hottest.
+pub fn warmth_of(kelvin: Kelvin) -> F32 {
+  above_cold = F32(max(kelvin - heat.cold, 0))
+  above_cold * 2 / (above_cold + 1150)
+}
 
-// The light that something this warm gives off, from a dull red to a pale gold.
+// How warm a site looks. As an eye would, this gets used to warmth that's everywhere, so a hot oven
+// is a dull red that doesn't drown the atoms' colors, and the flame still shows against it.
+pub fn glow_at(field: Heat, site: dish.Site) -> F32 {
+  warmth_of(field.kelvins[site]) - warmth_of(field.coolest) * 0.72
+}
+
+// The light that something this warm gives off, from a dull red to gold.
 pub fn ember(warmth: F32) -> Rgb {
   rgb(1.1 * warmth, 0.3 * warmth * warmth, 0.03 * warmth.powi(3)) * (warmth * 1.6 / (0.6 + warmth))
 }
 
 // The even rows line up in a square grid, which is fine enough for something as smooth as heat.
-pub fn warmth_map(heat: Heat) -> Grid<F32> {
+pub fn glow_map(field: Heat) -> Grid<F32> {
   (width, height) = ((dish.columns + 1) / 2, dish.rows / 2)
-  cells = List.filled_by(
-    width * height,
-    at => warmth_of(heat.kelvins[at / width * dish.columns + at % width]),
-  )
+  cells =
+    List.filled_by(width * height, at => glow_at(field, at / width * dish.columns + at % width))
   var grid = Grid.filled(width, height, F32(0))
   grid.cells = gpu.Buffer.of(cells)
   grid
 }
 
 // `blur` is the width of a pixel. The honeycomb is faint while bonds are drawn across it.
-pub fn color_at(point: Vec2, warmths: Grid<F32>, blur: F32, is_faint: Bool) -> Rgb {
+pub fn color_at(point: Vec2, glows: Grid<F32>, blur: F32, is_faint: Bool) -> Rgb {
   cell = point / vec2(1, 2 * plane.row_height) + vec2(0.5, 0.5)
-  glow = ember(warmths.sample(cell / vec2(F32(warmths.width), F32(warmths.height)), shading.mix))
+  glow = ember(glows.sample(cell / vec2(F32(glows.width), F32(glows.height)), shading.mix))
   ridge = smoothstep(0.47 - blur, 0.5, hex_distance(point)) * (if is_faint { 0.1 } else { 1 })
   inside = dish_color.mix(ridge_color, ridge) + glow * (0.035 + ridge * 0.55)
 

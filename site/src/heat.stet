@@ -9,7 +9,8 @@ pub const cold: Kelvin = 20
 
 pub data Flame { at: Vec2, radius: F32, kelvin: Kelvin }
 
-pub type Heat { pub readonly kelvins: List<Kelvin> } where kelvins.size == dish.site_count
+pub type Heat { pub readonly kelvins: List<Kelvin>, pub readonly coolest: Kelvin = cold }
+  where kelvins.size == dish.site_count
 
 pub fn Heat.new() -> Heat { Heat { kelvins: List.filled(dish.site_count, cold) } }
 
@@ -21,6 +22,8 @@ pub fn Heat.step(edit self, oven: Kelvin, flame: Flame?) {
     if goal > kelvin { kelvin += (goal - kelvin + 5) / 6 }
     if goal < kelvin { kelvin -= (kelvin - goal + 23) / 24 }
   }
+
+  @coolest = @kelvins.min() else cold
 }
 
 // A flame is evenly hot in its middle, and fades out a little way past its radius.

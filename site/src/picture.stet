@@ -22,12 +22,12 @@ pub fn draw(
   // Close up, halos would only fog the gaps.
   haze = shading.smoothstep(-10, 80, camera.size.y)
   atoms = balls.of(world, shows_bonds)
-  warmths = floor.warmth_map(world.heat)
+  glows = floor.glow_map(world.heat)
   halos = draw_halos(edit frame, gpu.Buffer.of(atoms.filter(ball => ball.shine > 0)), camera)
 
   frame.render_to_screen(floor.table_color, (edit pass) => {
     pass.camera = camera
-    pass.fill(pixel => floor.color_at(pixel.position_2d(), warmths, blur, shows_bonds))
+    pass.fill(pixel => floor.color_at(pixel.position_2d(), glows, blur, shows_bonds))
     if shows_bonds {
       draw_sticks(edit pass, sticks.of(world.lattice, atoms), blur)
     }
