@@ -1,7 +1,7 @@
 // Carries the flame from flaw to flaw while nobody else is holding it.
 import shading { Vec2 }
 import ./dice { Dice }
-import ./dish
+import ./dish { Site }
 import ./lattice { Lattice }
 import ./plane
 
@@ -23,15 +23,27 @@ pub fn Rover.step(edit self, lattice: Lattice) {
   @steps_left = steps_per_visit
 }
 
-// Takes the nearest of a few random flaws, so it works its way across the crystal without getting
-// stuck. A flaw is any atom that's neither in the bulk nor on a flat face.
+// Takes the nearest of a few random places on an edge, so it works its way across the crystal
+// without getting stuck. Most of them are flaws, but one may be on a flat face, such as a wire's.
 fn Rover.next_goal(edit self, lattice: Lattice) -> Vec2 {
-  flaws = lattice.homes
-    .filter(home => dish.row(home) < dish.bed_row and lattice.neighbors(home) is not 4 | 6)
-    .map(plane.center)
-    .filter(flaw => (flaw - @at).length() > 8)
+  edges = lattice.homes.filter(home => lattice.neighbors(home) < 6 and @may_visit(home))
+  flaws = edges.filter(home => lattice.neighbors(home) != 4)
   if flaws.is_empty() { return @at }
-  choices = List.filled_by(4, _ => flaws[@dice.below(u16(flaws.size))])
-  choices.min_by(flaw => (flaw - @at).length_squared().to_int_clamped(0, 100_000))
-    else panic("there are four")
+
+  var goal = @any_of(edges)
+  for _ in 0..3 {
+    flaw = @any_of(flaws)
+    if (flaw - @at).length() < (goal - @at).length() { goal = flaw }
+  }
+
+  goal
+}
+
+// It leaves the bed alone, and doesn't pick the place where it already is.
+fn Rover.may_visit(self, site: Site) -> Bool {
+  dish.row(site) < dish.bed_row and (plane.center(site) - @at).length() > 8
+}
+
+fn Rover.any_of(edit self, sites: [Site]) -> Vec2 {
+  plane.center(sites[@dice.below(u16(sites.size))])
 }

@@ -1,8 +1,8 @@
 import ./specimens { Specimen }
 
-test "in a minute, the rover glides to most parts of a specimen" {
+test "in a minute, the rover glides to many parts of a specimen" {
   var lattice = Lattice(), rover = Rover(plane.middle, 1), visited = Set<(Int, Int)>()
-  Specimen.sponge.arrange(edit lattice)
+  each(Specimen.sponge, Specimen.wires).arrange(edit lattice)
   for _ in 0..3600 {
     before = rover.at
     rover.step(lattice)
