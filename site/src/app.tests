@@ -75,6 +75,9 @@ test "atoms are drawn on their sites, in the color for their number of neighbors
   expect seen_at(tab, 1.0, 88) == "orange"   // A corner of the bed.
   expect seen_at(tab, 64.0, 12) == "empty"
   expect seen_at(tab, 96.0, 40) == "empty"
+
+  // The face lights the floor beside it.
+  expect color_of(tab, 64.0, 12).g > color_of(tab, 64.0, 6).g + 8
 }
 
 test "the floor glows under the flame, and only there, until it cools" {
@@ -85,6 +88,7 @@ test "the floor glows under the flame, and only there, until it cools" {
   run_for(tab, 500ms)
   look(tab)
   expect color_of(tab, 20.5, 76).r > 100
+  expect color_of(tab, 10.5, 76).r > 80 and color_of(tab, 29.5, 76).r > 80
   expect color_of(tab, 108.5, 76).r < 40 and color_of(tab, 20.5, 6).r < 40
 
   tab.pointer_up()
@@ -304,6 +308,13 @@ test "a page that's left alone tours the specimens, but one that's been touched 
   tab.click("Carve")
   wait(5m)
   expect tab.texts(chosen) == ["Scratches"]
+}
+
+test "the legend has the colors that the atoms are drawn in" {
+  tab = open_tab("/")
+  expect tab.attribute(css("[aria-label='6 neighbors'] circle"), "fill") == "rgb(48 63 125)"
+  expect tab.attribute(css("[aria-label='3 neighbors'] circle"), "fill") == "rgb(255 216 77)"
+  expect tab.texts(css(".legend span")).first() == "in the bulk"
 }
 
 test "the help gives the odds at the flame's temperature" {

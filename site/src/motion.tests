@@ -50,6 +50,23 @@ test "a free atom hops at its own rate, however busy the rest of the dish is" {
   expect 85 < hops < 135
 }
 
+// Each move of the gap uncovers atoms that were buried when the step began.
+test "a gap wanders through the bulk as quickly as a free atom does through space" {
+  var heat = even_heat(hop.frozen), hops = 0
+  for site in dish.sites_where(site => 54 < dish.row(site) < 86 and 20 < dish.column(site) < 236) {
+    heat[site] = 580
+  }
+
+  for seed in 0..20 {
+    var lattice = Lattice(), motion = Motion(u32(seed))
+    lattice.move(2312, 1000)
+    hops += motion.step(edit lattice, heat, 150.0)
+  }
+
+  // Its six neighbors each try its way one time in six. That's 3,000 tries, or 1,104 hops.
+  expect 1000 < hops < 1200
+}
+
 test "nothing moves in the cold" {
   var lattice = with_vapor(), motion = Motion(1)
   expect motion.step(edit lattice, even_heat(hop.frozen), 1000.0) == 0
