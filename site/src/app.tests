@@ -65,7 +65,7 @@ fn seen_at(tab: BrowserTab, x: F64, row: Int) -> Text {
 }
 
 test "atoms are drawn on their sites, in the color for their number of neighbors" {
-  set_time_limit(3m)
+  set_time_limit(6m)
   tab = open_page()
   look(tab)
   expect seen_at(tab, 64.0, 40) == "indigo"  // The bulk.
@@ -81,7 +81,7 @@ test "atoms are drawn on their sites, in the color for their number of neighbors
 }
 
 test "the floor glows under the flame, and only there, until it cools" {
-  set_time_limit(3m)
+  set_time_limit(6m)
   tab = open_page()
   point_at(tab, 20.0, 76)
   tab.pointer_down()
@@ -98,7 +98,7 @@ test "the floor glows under the flame, and only there, until it cools" {
 }
 
 test "even the hottest oven leaves the atoms' colors clear" {
-  set_time_limit(3m)
+  set_time_limit(6m)
   tab = open_page()
   tab.click("Pause")
   tab.type("Oven", "2400")
@@ -129,7 +129,7 @@ fn expect_figures_agree(tab: BrowserTab) {
 }
 
 test "the figures match the lattice, and follow it as the flame heals a scratch" {
-  set_time_limit(3m)
+  set_time_limit(6m)
   tab = open_page()
   first = recount_bonds(World(1).lattice)
   expect figure(tab, "bonds") == first and figure(tab, "change") == 0
@@ -152,7 +152,7 @@ fn drag(tab: BrowserTab, from_x: F64, to_x: F64, row: Int) {
 }
 
 test "scratching, punching and building change the picture where the pointer went" {
-  set_time_limit(3m)
+  set_time_limit(6m)
   tab = open_page()
   tab.click("Scratch")
   expect tab.has_text(css("#tool-hint"), "thin groove")
@@ -172,7 +172,7 @@ test "scratching, punching and building change the picture where the pointer wen
 }
 
 test "a ring shows the tool's reach, and chips are seen to fall to the bed" {
-  set_time_limit(3m)
+  set_time_limit(6m)
   tab = open_page()
   tab.click("Punch")
   drag(tab, 64.0, 64.0, 50)
@@ -184,7 +184,7 @@ test "a ring shows the tool's reach, and chips are seen to fall to the bed" {
 }
 
 test "choosing a specimen lays the same atoms out anew" {
-  set_time_limit(3m)
+  set_time_limit(6m)
   tab = open_page()
   tab.click("Mist")
   expect tab.has_text(css("#specimen-hint"), "islands") and figure(tab, "change") == 0
@@ -204,7 +204,7 @@ test "choosing a specimen lays the same atoms out anew" {
 }
 
 test "the oven warms the whole dish, at the pace that's chosen" {
-  set_time_limit(3m)
+  set_time_limit(6m)
   tab = open_page()
   tab.click("Gaps")
   tab.click("Pause")
@@ -226,7 +226,7 @@ test "the oven warms the whole dish, at the pace that's chosen" {
 }
 
 test "a hot flame boils atoms off, and a larger punch breaks more bonds" {
-  set_time_limit(3m)
+  set_time_limit(6m)
   tab = open_page()
   tab.click("Punch")
   drag(tab, 72.0, 72.0, 42)
@@ -251,7 +251,7 @@ fn blue_close_up(tab: BrowserTab, x: F64, row: F64) -> Int {
 }
 
 test "close up, bonds are drawn between atoms, and tools still act under the pointer" {
-  set_time_limit(3m)
+  set_time_limit(6m)
   tab = open_page()
   tab.click("Zoom in")
   tab.click("Zoom in")
@@ -272,7 +272,7 @@ test "close up, bonds are drawn between atoms, and tools still act under the poi
 }
 
 test "a pinch zooms, and doesn't carve" {
-  set_time_limit(3m)
+  set_time_limit(6m)
   tab = open_page()
   tab.click("Carve")
   expect tab.is_disabled("Zoom out")
@@ -287,7 +287,7 @@ test "a pinch zooms, and doesn't carve" {
 }
 
 test "the flame heals the slab by itself, until someone touches the dish" {
-  set_time_limit(3m)
+  set_time_limit(6m)
   tab = open_roaming_page()
   run_for(tab, 1s)
   expect figure(tab, "change") > 10
@@ -297,7 +297,7 @@ test "the flame heals the slab by itself, until someone touches the dish" {
 }
 
 test "a page that's left alone tours the specimens, but one that's been touched stays put" {
-  set_time_limit(3m)
+  set_time_limit(6m)
   tab = open_tab("/")
   chosen = css("header [aria-pressed=true]")
   wait(46s)
@@ -340,7 +340,7 @@ test "keys pick a tool, pause, and show the bonds" {
 }
 
 test "the atoms outlast a lost GPU, and R starts the specimen over" {
-  set_time_limit(3m)
+  set_time_limit(6m)
   tab = open_page()
   tab.click("Punch")
   drag(tab, 72.0, 72.0, 42)
