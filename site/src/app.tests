@@ -1,6 +1,7 @@
 import test_tabs { BrowserTab, TestColor, css, open_blank_tab, open_tab, wait }
 import ./dish
 import ./helpers { recount_bonds }
+import ./tools { Tool }
 import ./world { World }
 
 with test_tabs
@@ -284,6 +285,125 @@ test "a pinch zooms, and doesn't carve" {
   tab.finger_up(finger: 2)
   expect tab.is_enabled("Zoom out")
   expect figure(tab, "change") == 0
+}
+
+fn open_page_with(tool: Tool) -> BrowserTab {
+  tab = open_page()
+  tab.click(tool.title)
+  tab
+}
+
+// A finger is put at a site, or so many pixels to the `right` of it.
+fn land(tab: BrowserTab, x: F64, row: Int, right: F64 = 0.0, finger: Int = 1) {
+  (left, top) = pixel_of(tab, x, F64(row))
+  tab.finger_down(css("canvas"), left + right, top, finger: finger)
+}
+
+fn slide(tab: BrowserTab, x: F64, row: Int, right: F64 = 0.0, finger: Int = 1) {
+  (left, top) = pixel_of(tab, x, F64(row))
+  tab.finger_move(css("canvas"), left + right, top, finger: finger)
+}
+
+// A second finger lands beside a site, and moves away from it.
+fn spread(tab: BrowserTab, x: F64, row: Int) {
+  land(tab, x, row, right: 80.0, finger: 2)
+  slide(tab, x, row, right: 200.0, finger: 2)
+}
+
+test "a pinch over the crystal zooms, and leaves no mark" {
+  set_time_limit(6m)
+  (tool, x, row, gap) = each(
+    (Tool.punch, 72.0, 42, 100ms),
+    (Tool.scratch, 72.0, 42, 100ms),
+    (Tool.carve, 72.0, 42, 100ms),
+    (Tool.pepper, 72.0, 42, 100ms),
+    (Tool.build, 64.0, 6, 40ms),
+    (Tool.warm, 47.0, 37, 240ms),
+  )
+  tab = open_page_with(tool)
+  land(tab, x, row)
+  wait(gap)
+  spread(tab, x, row)
+  tab.finger_up(finger: 1)
+  tab.finger_up(finger: 2)
+  wait(400ms)
+  expect tab.is_enabled("Zoom out")
+  expect figure(tab, "bonds") == 13_569 and tab.texts(css("#change")) == ["+0"]
+}
+
+test "a pinch's first finger doesn't carve, before the second lands or after it lifts" {
+  set_time_limit(6m)
+  tab = open_page_with(:carve)
+  land(tab, 72.0, 42)
+  slide(tab, 72.0, 42, right: -20.0)
+  wait(200ms)
+  spread(tab, 72.0, 42)
+  tab.finger_up(finger: 2)
+  for x in [60.0, 50.0, 40.0, 30.0] {
+    slide(tab, x, 42)
+    wait(250ms)
+  }
+
+  tab.finger_up(finger: 1)
+  wait(300ms)
+  expect figure(tab, "bonds") == 13_569
+}
+
+test "a brief tap punches one hole" {
+  set_time_limit(6m)
+  tab = open_page_with(:punch)
+  land(tab, 72.0, 42)
+  wait(40ms)
+  tab.finger_up()
+  wait(210ms)
+  expect figure(tab, "bonds") == 13_533
+}
+
+test "a quick drag of a finger scratches its whole path" {
+  set_time_limit(6m)
+  tab = open_page_with(:scratch)
+  land(tab, 30.0, 60)
+  wait(50ms)
+  slide(tab, 44.0, 60)
+  wait(40ms)
+  tab.finger_up()
+  run_for(tab, 1s)
+  look(tab)
+  for x in 30..=44 { expect seen_at(tab, F64(x), 60) == "empty" }
+  expect seen_at(tab, 37.0, 56) == "indigo"
+}
+
+test "a late second finger zooms, and the hole that the first one punched stays" {
+  set_time_limit(6m)
+  tab = open_page_with(:punch)
+  land(tab, 72.0, 42)
+  wait(270ms)  // That's a quarter of a second, and a frame.
+  expect figure(tab, "bonds") == 13_533
+
+  wait(730ms)
+  spread(tab, 72.0, 42)
+  wait(300ms)
+  expect tab.is_enabled("Zoom out") and figure(tab, "bonds") == 13_533
+}
+
+test "the mouse punches at once" {
+  set_time_limit(6m)
+  tab = open_page_with(:punch)
+  point_at(tab, 72.0, 42)
+  tab.pointer_down()
+  expect figure(tab, "bonds") == 13_533
+  wait(50ms)
+  expect figure(tab, "bonds") == 13_533
+}
+
+test "a pinch ends the tour and the flame's roaming" {
+  set_time_limit(6m)
+  tab = open_tab("/")
+  tab.finger_down(css("canvas"), 60.0, 250.0, finger: 1)
+  expect not tab.is_checked("Let the flame roam")
+  tab.finger_down(css("canvas"), 300.0, 250.0, finger: 2)
+  wait(46s)
+  expect tab.texts(css("header [aria-pressed=true]")) == ["Scratches"]
 }
 
 test "the flame heals the slab by itself, until someone touches the dish" {
