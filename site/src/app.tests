@@ -1,3 +1,4 @@
+import random
 import test_tabs { BrowserTab, TestColor, css, open_blank_tab, open_tab, wait }
 import ./dish
 import ./helpers { recount_bonds }
@@ -404,6 +405,116 @@ test "a pinch ends the tour and the flame's roaming" {
   tab.finger_down(css("canvas"), 300.0, 250.0, finger: 2)
   wait(46s)
   expect tab.texts(css("header [aria-pressed=true]")) == ["Scratches"]
+}
+
+// Bonds, Change, Atoms and the legend's counts.
+fn readings(tab: BrowserTab) -> List<Text> { tab.texts(css(".figures dd, .legend .count")) }
+
+// A pixel over the upper part of the slab. With its scratches, every tool has work to do there.
+fn any_pixel(edit rng: random.Rng) -> (F64, F64) {
+  (F64(200 + rng.below(400)), F64(120 + rng.below(160)))
+}
+
+fn up_to(edit rng: random.Rng, most: Duration) -> Duration {
+  Duration.from_ms(rng.below(most.ms() + 1))
+}
+
+test "no touch that moves the view changes the crystal, whatever its fingers do" {
+  set_time_limit(6m)
+  tool = each(Tool.all)
+  tab = open_page_with(tool)
+  before = readings(tab)
+  var rng = random.new(u64(Int(tool)))
+  for gap in [0ms, up_to(edit rng, 250ms), 250ms] {
+    (x, y) = any_pixel(edit rng)
+    tab.finger_down(css("canvas"), x, y, finger: 1)
+    wait(gap / 2)
+    if rng.below(2) == 0 {
+      tab.finger_move(css("canvas"), x + 30.0, y + 20.0, finger: 1)
+    }
+
+    wait(gap - gap / 2)
+    tab.finger_down(css("canvas"), x + 90.0, y, finger: 2)
+
+    // From here on, any of three fingers may land, slide or lift, as long as one stays down.
+    var down = Set.of([1, 2])
+    for _ in 0..8 {
+      finger = 1 + rng.below(3)
+      (left, top) = any_pixel(edit rng)
+      if not down.has(finger) {
+        tab.finger_down(css("canvas"), left, top, finger: finger)
+        down.add(finger)
+      } else if down.size > 1 and rng.below(2) == 0 {
+        tab.finger_up(finger: finger)
+        down.swap_remove(finger)
+      } else {
+        tab.finger_move(css("canvas"), left, top, finger: finger)
+      }
+
+      wait(up_to(edit rng, 100ms))
+      expect readings(tab) == before
+    }
+
+    if rng.below(2) == 0 {
+      tab.cancel_touch()
+    } else {
+      for finger in down { tab.finger_up(finger: finger) }
+    }
+  }
+
+  wait(400ms)
+  expect readings(tab) == before
+}
+
+// Makes some taps and drags, brief and long, which are drawn by the tool's number.
+fn readings_after_strokes(tool: Tool, by_finger: Bool) -> List<Text> {
+  began = Clock.monotonic()
+  tab = open_page_with(tool)
+  var rng = random.new(u64(Int(tool)))
+  for slides in [0, 1, 3] {
+    var at = any_pixel(edit rng)
+    if by_finger {
+      tab.finger_down(css("canvas"), at.0, at.1)
+    } else {
+      tab.point_at(css("canvas"), at.0, at.1)
+      tab.pointer_down()
+    }
+
+    for _ in 0..slides {
+      wait(90ms + up_to(edit rng, 30ms))
+
+      // A test's finger slides in eight moves, so the mouse makes the same eight.
+      (across, down) = (F64(rng.below(13) - 6), F64(rng.below(9) - 4))
+      for _ in 0..8 {
+        at = (at.0 + across, at.1 + down)
+        if not by_finger { tab.point_at(css("canvas"), at.0, at.1) }
+      }
+
+      if by_finger { tab.finger_move(css("canvas"), at.0, at.1) }
+    }
+
+    wait(up_to(edit rng, 100ms))
+    if by_finger { tab.finger_up() } else { tab.pointer_up() }
+
+    // Atoms go on hopping until the warmth has faded.
+    wait(if tool == :warm { 2400ms } else { up_to(edit rng, 100ms) })
+  }
+
+  expect figure(tab, "change") != 0
+  shown = readings(tab)
+  tab.close()
+
+  // A test's frames are 16 ms apart. The next tab opens at the same point between two of them, so
+  // that its presses span the same steps.
+  wait(Duration.from_ms(16 - (Clock.monotonic() - began).ms() % 16))
+  shown
+}
+
+// The mouse has no second finger to wait for, so it says what a finger's work should come to.
+test "one finger leaves the same crystal as the mouse does, however it taps or drags" {
+  set_time_limit(6m)
+  tool = each(Tool.all)
+  expect readings_after_strokes(tool, true) == readings_after_strokes(tool, false)
 }
 
 test "the flame heals the slab by itself, until someone touches the dish" {
