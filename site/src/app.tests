@@ -387,6 +387,27 @@ test "a late second finger zooms, and the hole that the first one punched stays"
   expect tab.is_enabled("Zoom out") and figure(tab, "bonds") == 13_533
 }
 
+test "a late second finger stops the pepper, and its gaps stay" {
+  set_time_limit(6m)
+  tab = open_page_with(:pepper)
+  land(tab, 72.0, 42)
+  wait(300ms)
+  peppered = figure(tab, "change")
+  spread(tab, 72.0, 42)
+  wait(300ms)
+  expect figure(tab, "change") == peppered < -100
+}
+
+test "a finger's work doesn't spill onto a specimen that's chosen while it waits" {
+  set_time_limit(6m)
+  tab = open_page_with(:punch)
+  land(tab, 72.0, 42)
+  tab.press("r")
+  wait(300ms)
+  tab.finger_up()
+  expect figure(tab, "bonds") == 13_569
+}
+
 test "the mouse punches at once" {
   set_time_limit(6m)
   tab = open_page_with(:punch)

@@ -1,5 +1,6 @@
 // The page's state: the world, and what the person is doing to it.
 import shading { Vec2, vec2 }
+import ./backlog { Backlog, Work }
 import ./heat { Flame }
 import ./ring { Ring }
 import ./rover { Rover }
@@ -14,6 +15,7 @@ pub var tool = Tool.warm
 // Where the pointer is on the plane, if it's over the canvas.
 var pointer: Vec2? = none
 var is_pressed = false
+var pending = Backlog()
 
 // It starts on the longest scratch.
 var roamer = Rover(vec2(32, 40), 1)
@@ -27,6 +29,7 @@ fn radius_of(choice: Tool) -> F32 { choice.radius * F32(settings.size_percent) /
 
 pub fn choose(specimen: Specimen) {
   end_tour()
+  @pending.clear()
   @state.load(specimen)
 }
 
@@ -51,25 +54,57 @@ pub fn press(point: Vec2) {
   use_tool(point, point)
 }
 
+// A finger's press, whose work waits to see whether a second finger is coming.
+pub fn touch(point: Vec2, now: F64) {
+  @pending.hold(now)
+  press(point)
+}
+
 pub fn move_to(point: Vec2) {
   if @is_pressed and @tool.timing == :drag { use_tool(@pointer else point, point) }
   @pointer = point
 }
 
-pub fn release() { @is_pressed = false }
+pub fn release() {
+  @is_pressed = false
+  @pending.finish()
+  catch_up()
+}
+
+// The press gives way to moving the view.
+pub fn interrupt(now: F64) {
+  leave()
+  @pending.interrupt(now)
+  catch_up()
+}
+
+pub fn pass_time(now: F64) {
+  @pending.pass_time(now)
+  catch_up()
+}
 
 pub fn leave() { (@pointer, @is_pressed) = (none, false) }
 
-fn use_tool(from: Vec2, to: Vec2) { @state.apply(@tool, Stroke { from, to, radius: @radius }) }
+fn use_tool(from: Vec2, to: Vec2) {
+  @pending.add_stroke(Work { tool: @tool, stroke: Stroke { from, to, radius: @radius } })
+  catch_up()
+}
 
-fn flame() -> Flame? {
-  is_held = @is_pressed and @tool == :warm
-  at = if settings.flame_roams { @roamer.at } else if is_held { try @pointer } else { return none }
+fn catch_up() {
+  for work in @pending.take_strokes() { @state.apply(work.tool, work.stroke) }
+}
+
+fn flame_at(at: Vec2) -> Flame {
   Flame { at, radius: radius_of(:warm), kelvin: settings.flame }
 }
 
 pub fn step() {
   if settings.flame_roams and settings.pace != :paused { @roamer.step(@state.lattice) }
-  if @is_pressed and @tool.timing == :hold and @pointer is some(at) { use_tool(at, at) }
-  @state.step(settings.oven, flame(), settings.pace.tries)
+  if @is_pressed and @tool.timing == :hold and @pointer is some(at) {
+    if @tool == :warm { @pending.add_flame(flame_at(at)) } else { use_tool(at, at) }
+  }
+
+  held = @pending.take_flame()
+  flame = if settings.flame_roams { flame_at(@roamer.at) } else { held }
+  @state.step(settings.oven, flame, settings.pace.tries)
 }

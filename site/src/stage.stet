@@ -38,6 +38,7 @@ task play {
   var last_frame = await Window.next_frame(), unspent = step_ms / 2.0
   loop {
     now = await Window.next_frame()
+    bench.pass_time(now)
 
     // A frame takes one step at most. On a slow device the world then slows down, where catching
     // up would only make the frames later still.
@@ -58,7 +59,14 @@ task play {
 fn press(event: PointerEvent) {
   @pointers.press(event)
   @is_panning = event.button != 0 or @pointers.count() > 1
-  if @is_panning { bench.leave() } else { bench.press(@shown.point_under(event.x, event.y)) }
+  point = @shown.point_under(event.x, event.y)
+  if @is_panning {
+    bench.interrupt(event.time_stamp)
+  } else if event.touch {
+    bench.touch(point, event.time_stamp)
+  } else {
+    bench.press(point)
+  }
 }
 
 fn move(event: PointerEvent) {
