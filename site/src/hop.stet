@@ -20,9 +20,17 @@ const ridge_energy = 580.0
 
 // Chances are looked up to the nearest step below, since a frame needs a great many of them.
 const kelvin_step = 10
+const table_size = (hottest / kelvin_step + 1) * 6
 
-const chances: List<i32> =
-  List.filled_by((hottest / kelvin_step + 1) * 6, at => boltzmann(at / 6 * kelvin_step, at % 6))
+// Each step of temperature has six entries, for the loss of no bonds up to five.
+type Table { entries: List<i32> } where entries.size == table_size
+  claim every at, entry in @entries { entry == formula(at / 6 * 10, at % 6) }
+
+fn Table.new() -> Table {
+  Table { entries: List.filled_by(table_size, at => boltzmann(at / 6 * kelvin_step, at % 6)) }
+}
+
+const chances = Table()
 
 fn boltzmann(kelvin: Int, bonds_lost: Int) -> i32 {
   if kelvin == 0 { return 0 }
@@ -30,11 +38,24 @@ fn boltzmann(kelvin: Int, bonds_lost: Int) -> i32 {
   i32((F64(certain) * (-energy / F64(kelvin)).exp()).to_int_clamped(0, certain))
 }
 
+// The chance as README.md states it. It has its own numbers, so that a slip in the code's shows.
+spec fn stated_chance(kelvin: Kelvin, bonds_lost: BondsLost) -> Int {
+  if kelvin <= 30 { 0 } else { formula(kelvin - kelvin % 10, max(bonds_lost, 0)) }
+}
+
+spec fn formula(kelvin: Int, bonds_lost: Int) -> Int {
+  if kelvin == 0 { return 0 }
+  share = (-(580.0 + 2320.0 * F64(bonds_lost)) / F64(kelvin)).exp()
+  (16_777_216.0 * share).to_int_clamped(0, 16_777_216)
+}
+
 // This is Metropolis's rule: each bond that's lost makes a hop rarer by the same factor, and a hop
 // that gains bonds has only the ridge to clear.
 pub fn chance(kelvin: Kelvin, bonds_lost: BondsLost) -> Int {
+  claim result == stated_chance(kelvin, bonds_lost)
+
   if kelvin <= frozen { return 0 }
-  chances[kelvin / kelvin_step * 6 + max(bonds_lost, 0)]
+  chances.entries[kelvin / kelvin_step * 6 + max(bonds_lost, 0)]
 }
 
 // A hop goes by the cooler of its two sites. The hop back then has the same temperature, so warmth
@@ -51,7 +72,7 @@ pub fn attempt(
   spec goal = dish.neighbor(start, direction)
   spec cost = old lattice.bonds - (old lattice).bonds_after(atom, goal)
   claim result
-    == (old lattice.is_vacant(goal) and roll < chance(min(heat[start], heat[goal]), cost))
+    == (old lattice.is_vacant(goal) and roll < stated_chance(min(heat[start], heat[goal]), cost))
   claim if result {
     lattice.homes == (old lattice.homes).with_item_at(atom, goal)
   } else {
