@@ -51,7 +51,7 @@ pub fn neighbor(site: Site, direction: Direction) -> Site {
 
 // Whether two sites' centers are exactly one atom apart. A row is √3 times as high as a column is
 // wide, and an atom is two columns across.
-spec fn touch(a: Site, b: Site) -> Bool {
+pub spec fn touch(a: Site, b: Site) -> Bool {
   (across, down) = (column(a) - column(b), row(a) - row(b))
   across * across + 3 * down * down == 4
 }

@@ -15,6 +15,23 @@ pub type Motion { dice: Dice, time_left: F64 = 0.0 }
 
 pub fn Motion.new(seed: u32) -> Motion { Motion { dice: Dice(seed) } }
 
+// Whether a move is to an empty site that touches the atom's own, with both sites above 30 K.
+pub spec fn is_hop(lattice: Lattice, heat: [Kelvin], atom: Atom, to: Site) -> Bool {
+  require heat.size == dish.site_count
+
+  from = lattice.homes[atom]
+  dish.touch(from, to) and lattice.is_vacant(to) and heat[from] > 30 and heat[to] > 30
+}
+
+// Whether a lattice is just as the latest move left it, or as it was at first if there's been none.
+pub spec fn is_as_left(lattice: Lattice, first: Lattice) -> Bool {
+  if Lattice.move called {
+    last Lattice.move(left) returned _ and identical(lattice, left)
+  } else {
+    identical(lattice, first)
+  }
+}
+
 // Lets each atom try `tries` times, on average, and returns how many hops were made.
 pub fn Motion.step(edit self, edit lattice: Lattice, heat: [Kelvin], tries: F64) -> Int {
   require heat.size == dish.site_count
@@ -22,9 +39,25 @@ pub fn Motion.step(edit self, edit lattice: Lattice, heat: [Kelvin], tries: F64)
     if heat[home] <= hop.frozen { lattice.homes[atom] == home }
   }
 
+  // The lattice changes by the hops that are counted, and in no other way.
+  claim is_as_left(lattice, old lattice)
+  claim result == Lattice.move.calls.size
+  claim before Lattice.move(now, atom, to) {
+    is_as_left(now, old lattice) and is_hop(now, heat, atom, to)
+  }
+
+  // Each of them wins a try, at the dish's own heat and with a roll of its own.
+  claim never uses Lattice.move except [hop.attempt]
+  claim before hop.attempt(heat: felt, roll: rolled) {
+    felt == heat and last Dice.roll returned rolled
+  }
+
   var restless = Restless.of(lattice, heat), hops = 0
   @time_left += tries
   for _ in 0..most_turns {
+    invariant is_as_left(lattice, old lattice)
+    invariant hops == Lattice.move.calls.size
+
     if @time_left <= 0.0 or restless.atoms.is_empty() { break }
     @time_left -= 1.0 / F64(restless.atoms.size)
     pick = @dice.below(u16(restless.atoms.size * 6))

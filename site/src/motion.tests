@@ -73,6 +73,18 @@ test "nothing moves in the cold" {
   expect lattice == with_vapor()
 }
 
+// One row is all that a hop would have to skip, or to land on and leave again within a step.
+test "no atom gets across a frozen row, however hot it is on both sides" {
+  var lattice = with_vapor(), motion = Motion(1), heat = even_heat(hop.hottest)
+  for site in dish.sites_where(site => dish.row(site) == 20) { heat[site] = hop.frozen }
+  before = lattice.homes
+  for _ in 0..5 { expect motion.step(edit lattice, heat, 1e9) > 1000 }
+
+  for atom, home in lattice.homes {
+    expect (dish.row(home) - 20).clamp(-1, 1) == (dish.row(before[atom]) - 20).clamp(-1, 1)
+  }
+}
+
 test "a boiling dish keeps its atoms and its bond count" {
   var lattice = Lattice(), motion = Motion(1)
   for _ in 0..5 {

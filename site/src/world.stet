@@ -4,7 +4,7 @@ import ./heat { Flame, Heat }
 import ./history { History }
 import ./hop { Kelvin }
 import ./lattice { Lattice }
-import ./motion { Motion }
+import ./motion { Motion, is_as_left, is_hop }
 import ./specimens { Specimen }
 import ./tools { Stroke, Tool }
 import ./trips { Trip }
@@ -59,6 +59,17 @@ pub fn World.seconds(self) -> F64 { F64(@steps) / F64(steps_per_second) }
 
 // `tries` is how many hops each atom tries in this step. With none, the clock stops too.
 pub fn World.step(edit self, oven: Kelvin, flame: Flame?, tries: F64) {
+  // Left to themselves, atoms only hop, and they go by the heat that's shown.
+  claim is_as_left(@lattice, old @lattice)
+  claim before Lattice.move(now, atom, to) {
+    is_as_left(now, old @lattice)
+      and last Heat.step(warmed) returned _
+      and is_hop(now, warmed.kelvins, atom, to)
+  }
+
+  claim last Heat.step(warmed) returned _ and identical(@heat, warmed)
+  claim never uses Lattice.move except [Motion.step]
+
   @heat.step(oven, flame)
   _ = @motion.step(edit @lattice, @heat.kelvins, tries)
   trips.advance(edit @trips, @lattice, tries < 1.0)
