@@ -58,15 +58,24 @@ pub fn Motion.step(edit self, edit lattice: Lattice, heat: [Kelvin], tries: F64)
     invariant is_as_left(lattice, old lattice)
     invariant hops == Lattice.move.calls.size
 
+    // Every turn is drawn from among all the atoms that could use it.
+    invariant restless.is_complete(lattice, heat)
+
     if @time_left <= 0.0 or restless.atoms.is_empty() { break }
     @time_left -= 1.0 / F64(restless.atoms.size)
     pick = @dice.below(u16(restless.atoms.size * 6))
     (atom, direction) = (restless.atoms[pick / 6], pick % 6)
     from = lattice.homes[atom]
+    spec before = lattice
     if lattice.has_atom(dish.neighbor(from, direction)) {
       // Dropping a buried atom only saves work, so it's enough to look now and then.
       if direction == 0 and lattice.neighbors(from) == 6 { restless.remove(pick / 6) }
     } else if hop.attempt(edit lattice, heat, atom, direction, @dice.roll()) {
+      // The site that it left is the only one that has become empty.
+      prove every site: Site {
+        if lattice.is_vacant(site) { site == from or before.is_vacant(site) }
+      }
+
       hops += 1
       restless.add_around(lattice, from)
     }
@@ -78,8 +87,24 @@ pub fn Motion.step(edit self, edit lattice: Lattice, heat: [Kelvin], tries: F64)
 
 // A list with every atom that could hop, once each. It may have some that have since been buried.
 type Restless { atoms: List<Atom>, is_listed: List<Bool> } where is_listed.size == atom_count
+  claim @atoms.all_distinct(atom => atom)
+  claim every atom in 0..atom_count { @is_listed[atom] == @atoms.has(atom) }
+
+// Whether it has every atom that's above 30 K and has an empty site beside it.
+spec fn Restless.is_complete(self, lattice: Lattice, heat: [Kelvin]) -> Bool {
+  require heat.size == dish.site_count
+
+  every atom, home in lattice.homes {
+    every direction in 0..6 {
+      if heat[home] > 30 and lattice.is_vacant(dish.neighbor(home, direction)) { @is_listed[atom] }
+    }
+  }
+}
 
 fn Restless.of(lattice: Lattice, heat: [Kelvin]) -> Restless {
+  require heat.size == dish.site_count
+  claim result.is_complete(lattice, heat)
+
   var restless = Restless { atoms: [], is_listed: List.filled(atom_count, false) }
   for atom, home in lattice.homes {
     if heat[home] > hop.frozen and lattice.neighbors(home) < 6 { restless.add(atom) }
@@ -89,6 +114,8 @@ fn Restless.of(lattice: Lattice, heat: [Kelvin]) -> Restless {
 }
 
 fn Restless.add(edit self, atom: Atom) {
+  claim @is_listed == (old @is_listed).with_item_at(atom, true)
+
   if @is_listed[atom] { return }
   @is_listed[atom] = true
   @atoms.push(atom)
@@ -97,10 +124,23 @@ fn Restless.add(edit self, atom: Atom) {
 // A hop can only uncover the atoms round the site that it left.
 fn Restless.add_around(edit self, lattice: Lattice, gap: Site) {
   require dish.is_inside(gap)
+  claim every atom in 0..atom_count {
+    if old @is_listed[atom] { @is_listed[atom] }
+  }
+
+  claim every atom, home in lattice.homes {
+    every direction in 0..6 {
+      if dish.neighbor(home, direction) == gap { @is_listed[atom] }
+    }
+  }
 
   for direction in 0..6 {
     if lattice.occupants[dish.neighbor(gap, direction)] is some(atom) { @add(atom) }
   }
 }
 
-fn Restless.remove(edit self, position: Int) { @is_listed[@atoms.swap_remove(position)] = false }
+fn Restless.remove(edit self, position: Int) {
+  claim @is_listed == (old @is_listed).with_item_at(old @atoms[position], false)
+
+  @is_listed[@atoms.swap_remove(position)] = false
+}
