@@ -94,3 +94,140 @@ test "a boiling dish keeps its atoms and its bond count" {
   expect Set.of(lattice.homes).size == atom_count
   expect lattice.bonds == recount_bonds(lattice) < Lattice().bonds
 }
+
+// To measure turns closely, the dish is frozen except for 496 pens. A pen is a site and its six
+// neighbors, and is too far from the others to feel them. Each has one walker, which starts in its
+// middle. That's a free atom in the upper pens, and a gap in the bulk in the lower ones. Neither
+// gains or loses a bond by hopping, so both should move at exactly the same, known rate.
+type Walker = atom | gap
+
+fn pens(walker: Walker) -> List<Site> {
+  top = if walker == :atom { 4 } else { 56 }
+  dish.sites_where(
+    site => top <= dish.row(site) <= top + 28
+      and dish.row(site) % 4 == 0
+      and dish.column(site) % 8 == 0
+  )
+}
+
+// A pen's sites are numbered by their direction from its middle, which is the last.
+const middle = 6
+
+fn site_in(pen: Site, place: Int) -> Site {
+  if place == middle { pen } else { dish.neighbor(pen, place) }
+}
+
+fn with_walkers() -> Lattice {
+  var lattice = Lattice()
+  gaps = pens(:gap)
+  for k, pen in pens(:atom) {
+    lattice.move(lattice.occupants[gaps[k]] else panic("the bulk has a hole"), pen)
+  }
+
+  lattice
+}
+
+fn heat_in_pens(walker: Walker, kelvins: [Kelvin]) -> List<Kelvin> {
+  var heat = even_heat(hop.frozen)
+  for pen in pens(walker) {
+    for place, kelvin in kelvins { heat[site_in(pen, place)] = kelvin }
+  }
+
+  heat
+}
+
+fn place_of(walker: Walker, pen: Site, lattice: Lattice) -> Int {
+  for place in reverse 0..=middle {
+    if lattice.has_atom(site_in(pen, place)) == (walker == :atom) { return place }
+  }
+
+  panic("a walker has left its pen")
+}
+
+// Each tolerance below is over four standard deviations, so it doesn't rest on a lucky seed.
+fn is_within_percent(percent: F64, count: Int, expected: F64) -> Bool {
+  (F64(count) - expected).abs() <= expected * percent / 100.0
+}
+
+// A walker leaves the middle at the rate of one hop's chance, and comes back at a sixth of that.
+fn share_away(kelvin: Kelvin, tries: F64) -> F64 {
+  6.0 / 7.0 * (1.0 - (-7.0 / 6.0 * (-580.0 / F64(kelvin)).exp() * tries).exp())
+}
+
+test "a walker sets off in each of the six directions equally often" {
+  set_time_limit(2m)
+  walker = each(Walker.all)
+  (start, heat, watched) = (with_walkers(), heat_in_pens(walker, [580; 7]), pens(walker))
+  var motion = Motion(1), counts = List.filled(7, 0)
+  for _ in 0..20_000 {
+    var lattice = copy start
+    _ = motion.step(edit lattice, heat, 1.0)
+    for pen in watched { counts[place_of(walker, pen, lattice)] += 1 }
+  }
+
+  expected = F64(20_000 * watched.size) * share_away(580, 1.0) / 6.0
+  for direction in 0..6 { expect is_within_percent(1.0, counts[direction], expected) }
+}
+
+// If a hop went by its own site's heat, the coolest place would get four times the hottest's share.
+test "uneven heat leaves no drift, so a walker is as often on a hot site as on a cool one" {
+  set_time_limit(2m)
+  walker = each(Walker.all)
+  heat = heat_in_pens(walker, [2400, 1200, 600, 350, 500, 900, 700])
+  watched = pens(walker)
+  var lattice = with_walkers(), motion = Motion(1), counts = List.filled(7, 0)
+  _ = motion.step(edit lattice, heat, 50.0)
+  for _ in 0..8000 {
+    _ = motion.step(edit lattice, heat, 12.0)
+    for pen in watched { counts[place_of(walker, pen, lattice)] += 1 }
+  }
+
+  for count in counts {
+    expect is_within_percent(1.0, count, F64(8000 * watched.size) / 7.0)
+  }
+}
+
+// A step stops at 90,000 turns, so the second case gives each atom a 248th of those.
+test "every atom gets the same share of the turns, even in a step that's cut short" {
+  set_time_limit(2m)
+  (kelvin, tries, steps) = each((580, 1.0, 20_000), (90, 1e9, 200))
+  (start, heat, watched) = (with_walkers(), heat_in_pens(:atom, [Kelvin(kelvin); 7]), pens(:atom))
+  var motion = Motion(1), counts = List.filled(watched.size, 0)
+  for _ in 0..steps {
+    var lattice = copy start
+    _ = motion.step(edit lattice, heat, tries)
+    for k, pen in watched { counts[k] += Int(not lattice.has_atom(pen)) }
+  }
+
+  share = share_away(Kelvin(kelvin), min(tries, 90_000.0 / 248.0))
+  (expected, deviation) = (F64(steps) * share, (F64(steps) * share * (1.0 - share)).sqrt())
+  for count in counts { expect (F64(count) - expected).abs() < 5.0 * deviation }
+  expect (F64(counts.sum()) - 248.0 * expected).abs() < 5.0 * deviation * 248.0.sqrt()
+}
+
+// With few atoms in the draw, one turn is longer than a slow step, and the next steps make that up.
+test "hops come at the stated rate at every pace, for one atom as for many" {
+  set_time_limit(2m)
+  (walkers, tries, steps, percent) = each(
+    (248, 0.15, 20_000, 1.0),
+    (248, 12.0, 250, 1.0),
+    (1, 250.0, 3000, 1.0),
+    (2, 0.15, 100_000, 4.0),
+  )
+  var lattice = with_walkers(), heat = even_heat(hop.frozen), motion = Motion(1), hops = 0
+  for pen in pens(:atom)[..walkers] {
+    for place in 0..=middle { heat[site_in(pen, place)] = 2400 }
+  }
+
+  for _ in 0..steps { hops += motion.step(edit lattice, heat, tries) }
+
+  // Of the 42 ways to go from a pen's sites, 24 stay in it.
+  expected = F64(walkers * steps) * tries * 24.0 / 42.0 * (-580.0 / 2400.0).exp()
+  expect is_within_percent(percent, hops, expected)
+}
+
+test "a pause stops every atom at once, even after a step that was cut short" {
+  var lattice = with_vapor(), motion = Motion(1)
+  expect motion.step(edit lattice, even_heat(hop.hottest), 1e9) > 1000
+  expect motion.step(edit lattice, even_heat(hop.hottest), 0.0) == 0
+}
