@@ -2,11 +2,16 @@
 import ./bench
 import ./commands
 import ./help { Help }
+import ./lattice { Lattice }
 import ./readings { Readings }
 import ./settings { Settings }
 import ./specimens { Specimen }
 import ./stage { Stage }
 import ./toolbar { Toolbar }
+import ./world { World }
+
+// Whatever any handler or task does, only a hop, a tool or a new specimen moves an atom.
+claim never uses Lattice.move except [World.step, World.apply, World.load]
 
 view Page() {
   <div class="page dark" on.pointerdown={bench.end_tour()} on.keydown={commands.press(event)}>

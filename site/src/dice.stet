@@ -34,4 +34,8 @@ pub fn Dice.below(edit self, limit: u16) -> Int {
 }
 
 // A number from 0.0 up to 1.0.
-pub fn Dice.fraction(edit self) -> F32 { F32(@roll()) / F32(sides) }
+pub fn Dice.fraction(edit self) -> F32 {
+  claim 0 <= result < 1
+
+  F32(@roll()) / F32(sides)
+}

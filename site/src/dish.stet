@@ -35,8 +35,16 @@ pub fn is_inside(site: Site) -> Bool {
 
 // The sites inside the rim that pass a test, in reading order.
 pub fn sites_where(passes: fn(Site) -> Bool) -> List<Site> {
+  claim every site: Site { result.has(site) == (is_inside(site) and passes(site)) }
+  claim result.all_distinct(site => site)
+
   var sites = List<Site>()
   for site in 0..site_count {
+    invariant sites.all_distinct(found => found) and every found in sites { found < site }
+    invariant every other: Site {
+      sites.has(other) == (other < site and is_inside(other) and passes(other))
+    }
+
     if is_inside(site) and passes(site) { sites.push(site) }
   }
 

@@ -28,7 +28,35 @@ fn Stroke.covers(self, site: Site) -> Bool {
 // The share of the atoms under it that the pepper knocks out at each step.
 const pepper_share: F32 = 0.008
 
+// The cutting tools take atoms out from under a stroke, and Build brings them in from the bed.
+pub spec fn Tool.may_move(self, stroke: Stroke, from: Site, to: Site) -> Bool {
+  match self {
+    :warm => false
+    :scratch | :punch | :carve | :pepper => stroke.covers(from) and not stroke.covers(to)
+    :build => dish.row(from) >= dish.bed_row and not stroke.covers(from) and stroke.covers(to)
+  }
+}
+
+// No atom is left under the stroke, unless the rest of the dish is full.
+spec fn is_cleared(lattice: Lattice, stroke: Stroke) -> Bool {
+  (every home in lattice.homes { not stroke.covers(home) })
+    or every site: Site { stroke.covers(site) or not lattice.is_vacant(site) }
+}
+
+// No gap is left under the stroke, unless the rest of the bed is empty.
+spec fn is_filled(lattice: Lattice, stroke: Stroke) -> Bool {
+  (every site: Site { not (stroke.covers(site) and lattice.is_vacant(site)) })
+    or every home in lattice.homes { stroke.covers(home) or dish.row(home) < dish.bed_row }
+}
+
 pub fn Tool.apply(self, edit lattice: Lattice, stroke: Stroke, edit dice: Dice) {
+  claim every atom, home in old lattice.homes {
+    lattice.homes[atom] == home or @may_move(stroke, home, lattice.homes[atom])
+  }
+
+  claim if self is :scratch | :punch | :carve { is_cleared(lattice, stroke) }
+  claim if self is :build { is_filled(lattice, stroke) }
+
   match self {
     :warm => {}
     :scratch | :punch | :carve => cut(edit lattice, stroke, 1, edit dice)
@@ -38,14 +66,35 @@ pub fn Tool.apply(self, edit lattice: Lattice, stroke: Stroke, edit dice: Dice) 
 }
 
 fn cut(edit lattice: Lattice, stroke: Stroke, share: F32, edit dice: Dice) {
+  claim every atom, home in old lattice.homes {
+    lattice.homes[atom] == home or (stroke.covers(home) and not stroke.covers(lattice.homes[atom]))
+  }
+
+  claim if share == 1 { is_cleared(lattice, stroke) }
+
   chips = lattice.homes.filter(home => stroke.covers(home) and dice.fraction() < share)
   if chips.is_empty() { return }
   var landings = dish.sites_where(site => lattice.is_vacant(site) and not stroke.covers(site))
   landings.sort_by(site => height_in_heap(site, stroke))
+  prove every chip in chips { stroke.covers(chip) }
+  prove if share == 1 {
+    every home in lattice.homes { chips.has(home) == stroke.covers(home) }
+  }
+
+  prove every site: Site {
+    landings.has(site) == (lattice.is_vacant(site) and not stroke.covers(site))
+  }
+
   carry(edit lattice, chips, landings)
 }
 
 fn build(edit lattice: Lattice, stroke: Stroke) {
+  claim every atom, home in old lattice.homes {
+    lattice.homes[atom] == home or Tool.build.may_move(stroke, home, lattice.homes[atom])
+  }
+
+  claim is_filled(lattice, stroke)
+
   gaps = dish.sites_where(site => lattice.is_vacant(site) and stroke.covers(site))
   spares = dish.sites_where(
     site => dish.row(site) >= dish.bed_row and lattice.has_atom(site) and not stroke.covers(site)
@@ -59,9 +108,35 @@ fn height_in_heap(site: Site, stroke: Stroke) -> Int {
   ((abs(at.x - stroke.to.x) * 0.12 - at.y) * 100).to_int_clamped(-100_000, 100_000)
 }
 
+// The first `count` atoms have been carried, and every other is where it was.
+spec fn is_carried(
+  before: Lattice,
+  after: Lattice,
+  sources: [Site],
+  gaps: [Site],
+  count: Int,
+) -> Bool {
+  require 0 <= count <= min(sources.size, gaps.size)
+
+  (every k in 0..count { after.occupants[gaps[k]] == before.occupants[sources[k]] })
+    and every atom, home in before.homes { after.homes[atom] == home or sources[..count].has(home) }
+}
+
 // Moves the atom on each of `sources` to the matching one of `gaps`, until either list runs out.
 fn carry(edit lattice: Lattice, sources: [Site], gaps: [Site]) {
+  proved require sources.all_distinct(site => site), gaps.all_distinct(site => site)
+  proved require every site in sources { lattice.has_atom(site) }
+  proved require every site in gaps { lattice.is_vacant(site) }
+  claim every atom, home in old lattice.homes {
+    lattice.homes[atom] == home or (sources.has(home) and gaps.has(lattice.homes[atom]))
+  }
+
+  claim (every site in sources { not lattice.has_atom(site) })
+    or every site in gaps { lattice.has_atom(site) }
+
   for k in 0..min(sources.size, gaps.size) {
+    invariant is_carried(old lattice, lattice, sources, gaps, k)
+
     lattice.move(lattice.occupants[sources[k]] else panic("a source has no atom"), gaps[k])
   }
 }

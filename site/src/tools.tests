@@ -54,3 +54,59 @@ test "no stroke loses an atom or miscounts a bond" (strokes: List<(Tool, u8, u8,
 
   expect Set.of(lattice.homes).size == 4800 and lattice.bonds == recount_bonds(lattice)
 }
+
+// A stroke's ends are in quarters of an atom, and may be well outside the dish.
+type Quarters = Int where -80 <= it <= 600
+type Width = small | usual | large
+data Drag { from: (Quarters, Quarters), to: (Quarters, Quarters)?, width: Width }
+
+fn Drag.stroke(self, tool: Tool) -> Stroke {
+  (x, y) = @from
+  (end_x, end_y) = @to else @from
+  Stroke {
+    from: vec2(F32(x), F32(y)) / 4,
+    to: vec2(F32(end_x), F32(end_y)) / 4,
+    radius: tool.radius * F32([0.5, 1.0, 2.0][Int(@width)]),
+  }
+}
+
+// How far a site is past a stroke's edge. The claims trust `covers`, so this shares nothing with
+// it.
+fn past_edge(site: Site, stroke: Stroke) -> F64 {
+  (x, y) = (F64(2 * site % 257) / 2.0, F64(2 * site / 257) * 0.75.sqrt())
+  (from_x, from_y) = (x - F64(stroke.from.x), y - F64(stroke.from.y))
+  (to_x, to_y) = (x - F64(stroke.to.x), y - F64(stroke.to.y))
+  (along_x, along_y) = (from_x - to_x, from_y - to_y)
+  is_beside = from_x * along_x + from_y * along_y > 0.0 and to_x * along_x + to_y * along_y < 0.0
+  distance = if is_beside {
+    (from_x * along_y - from_y * along_x).abs() / along_x.hypot(along_y)
+  } else {
+    min(from_x.hypot(from_y), to_x.hypot(to_y))
+  }
+
+  distance - F64(stroke.radius)
+}
+
+test "a stroke covers just the sites within its radius of its path" (tool: Tool, drag: Drag) {
+  stroke = drag.stroke(tool)
+  for site in 0..dish.site_count {
+    past = past_edge(site, stroke)
+    expect past.abs() < 0.001 or stroke.covers(site) == (past < 0.0)
+  }
+}
+
+test "chips fall as far as they can, and none hangs over a gap" (strokes: List<(Tool, Drag)>) {
+  var lattice = slab(), dice = Dice(1)
+  for (tool, drag) in strokes {
+    (stroke, before) = (drag.stroke(tool), lattice.homes)
+    tool.apply(edit lattice, stroke, edit dice)
+    if tool == :build { continue }
+
+    for atom, home in lattice.homes {
+      if home == before[atom] { continue }
+      for below in [home + dish.southwest, home + dish.southeast] {
+        expect not lattice.is_vacant(below) or stroke.covers(below)
+      }
+    }
+  }
+}

@@ -51,6 +51,10 @@ pub fn World.load(edit self, specimen: Specimen) {
 }
 
 pub fn World.apply(edit self, tool: Tool, stroke: Stroke) {
+  claim every atom, home in old @lattice.homes {
+    @lattice.homes[atom] == home or tool.may_move(stroke, home, @lattice.homes[atom])
+  }
+
   tool.apply(edit @lattice, stroke, edit @dice)
   trips.launch(edit @trips, @lattice)
 }
