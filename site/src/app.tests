@@ -487,6 +487,99 @@ test "no touch that moves the view changes the crystal, whatever its fingers do"
   expect readings(tab) == before
 }
 
+// The wheel turns where the pointer is, which has to be over the canvas.
+fn turn_wheel(tab: BrowserTab, pixels: F64) { tab.scroll_by(css("canvas"), 0.0, pixels) }
+
+test "the wheel zooms in and out, and leaves no mark with any tool" {
+  set_time_limit(6m)
+  tab = open_page()
+  before = readings(tab)
+  for tool in Tool.all {
+    tab.click(tool.title)
+
+    // Every tool has work to do here, beside a scratch.
+    point_at(tab, 47.0, 37)
+    turn_wheel(tab, -300.0)
+    wait(50ms)
+    expect tab.is_enabled("Zoom out")
+    tab.scroll_by(css("canvas"), 120.0, 0.0)
+    point_at(tab, 60.0, 30)
+    for _ in 0..4 { turn_wheel(tab, 300.0) }
+    wait(50ms)
+    expect tab.is_disabled("Zoom out") and readings(tab) == before
+  }
+}
+
+type ViewChange = wheel | button | window
+
+// Presses close up, shifts the view so that the pointer is far from there, and drags a little way.
+fn readings_after_shift(tool: Tool, change: ViewChange, lets_go: Bool) -> List<Text> {
+  tab = open_page_with(tool)
+  for _ in 0..2 { tab.click("Zoom in") }
+  tab.point_at(css("canvas"), 200.0, 150.0)
+  tab.pointer_down()
+  if lets_go { tab.pointer_up() }
+  pressed = readings(tab)
+  match change {
+    :wheel => for _ in 0..6 { turn_wheel(tab, 300.0) }
+    :button => for _ in 0..2 { tab.press_in("Zoom out", "enter") }
+    :window => tab.resize(1600, 680)
+  }
+
+  wait(50ms)
+  expect readings(tab) == pressed
+  expect tab.is_disabled("Zoom out") == (change != :window)
+
+  if lets_go { tab.pointer_down() }
+  tab.point_at(css("canvas"), 230.0, 150.0)
+  tab.pointer_up()
+  shown = readings(tab)
+  expect shown != pressed
+  tab.close()
+  shown
+}
+
+test "shifting the view during a drag cuts nothing between the old place and the new" {
+  set_time_limit(6m)
+  (tool, change) = each(
+    (Tool.carve, ViewChange.wheel),
+    (Tool.scratch, ViewChange.button),
+    (Tool.carve, ViewChange.window),
+  )
+  expect readings_after_shift(tool, change, false) == readings_after_shift(tool, change, true)
+}
+
+// Returns the tab's last readings. A test's frames are 16 ms apart, and the next tab opens at the
+// same point between two of them, so that its presses span the same steps.
+fn close_in_step(tab: BrowserTab, age: Duration) -> List<Text> {
+  shown = readings(tab)
+  tab.close()
+  wait(Duration.from_ms(16 - age.ms() % 16))
+  shown
+}
+
+fn readings_after_holding(tool: Tool, turns_wheel: Bool) -> List<Text> {
+  began = Clock.monotonic()
+  tab = open_page_with(tool)
+  for _ in 0..2 { tab.click("Zoom in") }
+  tab.point_at(css("canvas"), 200.0, 150.0)
+  tab.pointer_down()
+  for _ in 0..6 {
+    wait(48ms)
+    if turns_wheel { turn_wheel(tab, 300.0) }
+  }
+
+  tab.pointer_up()
+  expect figure(tab, "change") != 0 and tab.is_disabled("Zoom out") == turns_wheel
+  close_in_step(tab, Clock.monotonic() - began)
+}
+
+test "a tool that's held still does the same work, whether or not the wheel turns" {
+  set_time_limit(6m)
+  tool = each(Tool.warm, Tool.pepper, Tool.punch)
+  expect readings_after_holding(tool, true) == readings_after_holding(tool, false)
+}
+
 // Makes some taps and drags, brief and long, which are drawn by the tool's number.
 fn readings_after_strokes(tool: Tool, by_finger: Bool) -> List<Text> {
   began = Clock.monotonic()
@@ -522,13 +615,7 @@ fn readings_after_strokes(tool: Tool, by_finger: Bool) -> List<Text> {
   }
 
   expect figure(tab, "change") != 0
-  shown = readings(tab)
-  tab.close()
-
-  // A test's frames are 16 ms apart. The next tab opens at the same point between two of them, so
-  // that its presses span the same steps.
-  wait(Duration.from_ms(16 - (Clock.monotonic() - began).ms() % 16))
-  shown
+  close_in_step(tab, Clock.monotonic() - began)
 }
 
 // The mouse has no second finger to wait for, so it says what a finger's work should come to.

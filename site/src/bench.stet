@@ -60,9 +60,9 @@ pub fn touch(point: Vec2, now: F64) {
   press(point)
 }
 
-pub fn move_to(point: Vec2) {
-  if @is_pressed and @tool.timing == :drag { use_tool(@pointer else point, point) }
-  @pointer = point
+pub fn move(from: Vec2, to: Vec2) {
+  if @is_pressed and @tool.timing == :drag { use_tool(from, to) }
+  @pointer = to
 }
 
 pub fn release() {

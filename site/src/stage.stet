@@ -8,7 +8,7 @@ import ./bench
 import ./picture
 import ./settings
 import ./viewport { Viewport }
-import ./world
+import ./world { World }
 
 const step_ms = 1000.0 / F64(world.steps_per_second)
 
@@ -17,6 +17,10 @@ var has_gpu: Bool? = none
 var shown = Viewport()
 var pointers = gestures.Pointers.new()
 var is_panning = false
+
+// Where the pointer last was. It's kept as a pixel, since the view may shift under a drag, and a
+// stroke from its old point of the plane would cut across everything between.
+var last_pixel = (0.0, 0.0)
 
 // A browser may take its GPU away, as after a long sleep, and then have none for a while. The atoms
 // are on the CPU, so they outlast that.
@@ -59,6 +63,7 @@ task play {
 fn press(event: PointerEvent) {
   @pointers.press(event)
   @is_panning = event.button != 0 or @pointers.count() > 1
+  @last_pixel = (event.x, event.y)
   point = @shown.point_under(event.x, event.y)
   if @is_panning {
     bench.interrupt(event.time_stamp)
@@ -72,7 +77,8 @@ fn press(event: PointerEvent) {
 fn move(event: PointerEvent) {
   motion = @pointers.move(event)
   if not @is_panning {
-    bench.move_to(@shown.point_under(event.x, event.y))
+    (x, y) = replace(edit @last_pixel, (event.x, event.y))
+    bench.move(@shown.point_under(x, y), @shown.point_under(event.x, event.y))
   } else if motion is some(gesture) {
     @shown.follow(gesture)
   }
@@ -82,6 +88,12 @@ fn lift(event: PointerEvent) {
   @pointers.lift(event)
   if @pointers.count() == 0 { @is_panning = false }
   bench.release()
+}
+
+fn turn_wheel(event: PointerEvent) {
+  claim never uses World.apply
+
+  @shown.follow(gestures.wheel(event, always_zooms: true))
 }
 
 pub view Stage() {
@@ -98,7 +110,7 @@ pub view Stage() {
       on.pointercancel={lift(event)}
       on.pointerleave={bench.leave()}
       on.contextmenu.prevent={}
-      on.wheel.prevent={@shown.follow(gestures.wheel(event, always_zooms: true))}
+      on.wheel.prevent={turn_wheel(event)}
     ></canvas>
     <div class="zoom">
       <buttons.Buttons
