@@ -625,6 +625,28 @@ test "one finger leaves the same crystal as the mouse does, however it taps or d
   expect readings_after_strokes(tool, true) == readings_after_strokes(tool, false)
 }
 
+fn readings_after_scratch(mouse_strays: Bool) -> List<Text> {
+  tab = open_page_with(:scratch)
+  land(tab, 30.0, 60)
+  slide(tab, 37.0, 60)
+  if mouse_strays {
+    point_at(tab, 80.0, 30)
+    tab.hover("Punch")
+  }
+
+  slide(tab, 44.0, 60)
+  tab.finger_up()
+  expect figure(tab, "change") < 0
+  shown = readings(tab)
+  tab.close()
+  shown
+}
+
+test "a mouse that crosses the dish neither joins a finger's drag nor ends it" {
+  set_time_limit(6m)
+  expect readings_after_scratch(true) == readings_after_scratch(false)
+}
+
 test "the flame heals the slab by itself, until someone touches the dish" {
   set_time_limit(6m)
   tab = open_roaming_page()

@@ -22,6 +22,9 @@ var is_panning = false
 // stroke from its old point of the plane would cut across everything between.
 var last_pixel = (0.0, 0.0)
 
+// The id of the pointer that's pressing the tool, if one is.
+var holder: Int? = none
+
 // A browser may take its GPU away, as after a long sleep, and then have none for a while. The atoms
 // are on the CPU, so they outlast that.
 task find_gpu {
@@ -63,6 +66,7 @@ task play {
 fn press(event: PointerEvent) {
   @pointers.press(event)
   @is_panning = event.button != 0 or @pointers.count() > 1
+  @holder = if @is_panning { none } else { event.id }
   @last_pixel = (event.x, event.y)
   point = @shown.point_under(event.x, event.y)
   if @is_panning {
@@ -74,7 +78,11 @@ fn press(event: PointerEvent) {
   }
 }
 
+// A mouse may pass over the dish while a finger is at work, and has no part in that.
+fn is_bystander(event: PointerEvent) -> Bool { @holder is some(id) and id != event.id }
+
 fn move(event: PointerEvent) {
+  if is_bystander(event) { return }
   motion = @pointers.move(event)
   if not @is_panning {
     (x, y) = replace(edit @last_pixel, (event.x, event.y))
@@ -85,9 +93,17 @@ fn move(event: PointerEvent) {
 }
 
 fn lift(event: PointerEvent) {
+  if is_bystander(event) { return }
+  @holder = none
   @pointers.lift(event)
   if @pointers.count() == 0 { @is_panning = false }
   bench.release()
+}
+
+fn leave(event: PointerEvent) {
+  if is_bystander(event) { return }
+  @holder = none
+  bench.leave()
 }
 
 fn turn_wheel(event: PointerEvent) {
@@ -108,7 +124,7 @@ pub view Stage() {
       on.pointermove={move(event)}
       on.pointerup={lift(event)}
       on.pointercancel={lift(event)}
-      on.pointerleave={bench.leave()}
+      on.pointerleave={leave(event)}
       on.contextmenu.prevent={}
       on.wheel.prevent={turn_wheel(event)}
     ></canvas>
