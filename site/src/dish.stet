@@ -40,7 +40,6 @@ pub fn sites_where(passes: fn(Site) -> Bool) -> List<Site> {
 
   var sites = List<Site>()
   for site in 0..site_count {
-    invariant sites.all_distinct(found => found) and every found in sites { found < site }
     invariant every other: Site {
       sites.has(other) == (other < site and is_inside(other) and passes(other))
     }

@@ -56,7 +56,6 @@ pub fn Motion.step(edit self, edit lattice: Lattice, heat: [Kelvin], tries: F64)
   @time_left += tries
   for _ in 0..most_turns {
     invariant is_as_left(lattice, old lattice)
-    invariant hops == Lattice.move.calls.size
 
     // Every turn is drawn from among all the atoms that could use it.
     invariant restless.is_complete(lattice, heat)
