@@ -510,6 +510,17 @@ test "the wheel zooms in and out, and leaves no mark with any tool" {
   }
 }
 
+test "the right button, which moves the view, doesn't punch where the left one does" {
+  set_time_limit(6m)
+  tab = open_page_with(:punch)
+  tab.right_click(css("canvas"))
+  wait(50ms)
+  expect figure(tab, "change") == 0
+
+  tab.click(css("canvas"))
+  expect figure(tab, "change") < 0
+}
+
 type ViewChange = wheel | button | window
 
 // Presses close up, shifts the view so that the pointer is far from there, and drags a little way.
