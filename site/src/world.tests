@@ -88,3 +88,39 @@ test "scattered gaps collect into a few holes, which are nearly hexagons" {
   least = large.sum(hole => (2.0 * F64(12 * hole.size - 3).sqrt()).to_int_clamped(0, 1000))
   expect edge * 100 < least * 110
 }
+
+// A drag along a level line, in the short strokes that a pointer makes.
+fn drag(edit world: World, tool: Tool, from_x: Int, to_x: Int, y: F32) {
+  for x in from_x..to_x {
+    world.apply(tool, Stroke {
+      from: vec2(F32(x), y),
+      to: vec2(F32(x + 1), y),
+      radius: tool.radius,
+    })
+  }
+}
+
+fn sites_under(stroke: Stroke) -> List<dish.Site> {
+  dish.sites_where(
+    site => plane.distance_to_line(plane.center(site), stroke.from, stroke.to) <= stroke.radius
+  )
+}
+
+test "a wire that's built in the open space under the slab is whole" {
+  var world = World(1)
+  drag(edit world, :build, 30, 70, 68)
+  wire = sites_under(Stroke { from: vec2(30, 68), to: vec2(70, 68), radius: 1.5 })
+  expect wire.count(site => world.lattice.has_atom(site)) == 168
+}
+
+test "Build takes a tall heap of chips from its top, and leaves none hanging" {
+  var world = World(1)
+  for y in [15, 20, 25] { drag(edit world, :carve, 20, 108, F32(y)) }
+
+  // The slab ends at row 65.
+  heap_top = dish.sites_where(site => 66 <= dish.row(site) < 76)
+  expect heap_top.count(site => world.lattice.has_atom(site)) > 50
+
+  drag(edit world, :build, 10, 120, 4)
+  expect heap_top.count(site => world.lattice.has_atom(site)) == 0
+}
