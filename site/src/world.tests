@@ -124,3 +124,51 @@ test "Build takes a tall heap of chips from its top, and leaves none hanging" {
   drag(edit world, :build, 10, 120, 4)
   expect heap_top.count(site => world.lattice.has_atom(site)) == 0
 }
+
+type Across = Int where 0 <= it <= 128
+type Height = Int where 0 <= it <= 77
+data Job { tool: Tool, from: (Across, Height), to: (Across, Height), is_wide: Bool }
+
+fn Job.stroke(self) -> Stroke {
+  Stroke {
+    from: vec2(F32(@from.0), F32(77 - @from.1)),
+    to: vec2(F32(@to.0), F32(77 - @to.1)),
+    radius: @tool.radius * (if @is_wide { 2 } else { 1 }),
+  }
+}
+
+// This follows the atoms as a person would. Those that a specimen leaves on the floor are spare,
+// and so is every chip, until Build has drawn with it or over it.
+test "Build uses just the spare atoms, from the top down, whatever was cut or built before" (
+  specimen: Specimen,
+  jobs: List<(Job, Bool)>,
+) {
+  set_time_limit(2m)
+  var world = World(1)
+  world.load(specimen)
+  on_floor = Set.of(clumps(world.lattice.homes.sorted().reversed())[0])
+  var is_spare = world.lattice.homes.map(home => on_floor.has(home))
+
+  for (drawn, builds) in jobs {
+    job = if builds { Job { ..drawn, tool: :build } } else { drawn }
+    before = world.lattice.homes
+    world.apply(job.tool, job.stroke())
+    moved = List
+      .filled_by(before.size, atom => atom)
+      .filter(atom => world.lattice.homes[atom] != before[atom])
+    if job.tool != :build {
+      for atom in moved { is_spare[atom] = true }
+      continue
+    }
+
+    expect moved.all(atom => is_spare[atom])
+    path = sites_under(job.stroke())
+    for site in path {
+      if world.lattice.occupants[site] is some(atom) { is_spare[atom] = false }
+    }
+
+    deepest = moved.map(atom => dish.row(before[atom])).max() else 0
+    for atom, home in world.lattice.homes { expect not is_spare[atom] or dish.row(home) >= deepest }
+    expect path.all(site => world.lattice.has_atom(site)) or not is_spare.has(true)
+  }
+}
