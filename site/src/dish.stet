@@ -8,7 +8,7 @@ pub const rows = 90
 pub const columns = 257
 pub const site_count = rows * columns / 2
 
-// Spare atoms lie in a bed at the bottom, which is whatever is in this row or below it.
+// Spare atoms lie in a bed at the bottom, which starts as whatever is in this row or below it.
 pub const bed_row = 76
 
 pub const east = 1

@@ -1,9 +1,10 @@
 // What a person can do to the crystal. No tool makes or destroys an atom: those that are cut away
 // fall to the bed at the bottom of the dish, and those that are added come from it.
 import shading { Vec2, abs }
+import ./bed { Bed }
 import ./dice { Dice }
 import ./dish { Site }
-import ./lattice { Lattice }
+import ./lattice { Atom, Lattice }
 import ./plane
 
 // A tool acts once for each press, all along a drag, or at every step while it's held down.
@@ -29,11 +30,18 @@ fn Stroke.covers(self, site: Site) -> Bool {
 const pepper_share: F32 = 0.008
 
 // The cutting tools take atoms out from under a stroke, and Build brings them in from the bed.
-pub spec fn Tool.may_move(self, stroke: Stroke, from: Site, to: Site) -> Bool {
+pub spec fn Tool.may_move(
+  self,
+  stroke: Stroke,
+  bed: Bed,
+  atom: Atom,
+  from: Site,
+  to: Site,
+) -> Bool {
   match self {
     :warm => false
     :scratch | :punch | :carve | :pepper => stroke.covers(from) and not stroke.covers(to)
-    :build => dish.row(from) >= dish.bed_row and not stroke.covers(from) and stroke.covers(to)
+    :build => bed.has(atom, from) and not stroke.covers(from) and stroke.covers(to)
   }
 }
 
@@ -44,33 +52,51 @@ spec fn is_cleared(lattice: Lattice, stroke: Stroke) -> Bool {
 }
 
 // No gap is left under the stroke, unless the rest of the bed is empty.
-spec fn is_filled(lattice: Lattice, stroke: Stroke) -> Bool {
+spec fn is_filled(lattice: Lattice, bed: Bed, stroke: Stroke) -> Bool {
   (every site: Site { not (stroke.covers(site) and lattice.is_vacant(site)) })
-    or every home in lattice.homes { stroke.covers(home) or dish.row(home) < dish.bed_row }
+    or every atom, home in lattice.homes { stroke.covers(home) or not bed.has(atom, home) }
 }
 
-pub fn Tool.apply(self, edit lattice: Lattice, stroke: Stroke, edit dice: Dice) {
+pub fn Tool.apply(self, edit lattice: Lattice, edit bed: Bed, stroke: Stroke, edit dice: Dice) {
   claim every atom, home in old lattice.homes {
-    lattice.homes[atom] == home or @may_move(stroke, home, lattice.homes[atom])
+    lattice.homes[atom] == home or @may_move(stroke, old bed, atom, home, lattice.homes[atom])
   }
 
   claim if self is :scratch | :punch | :carve { is_cleared(lattice, stroke) }
-  claim if self is :build { is_filled(lattice, stroke) }
+  claim if self is :build { is_filled(lattice, old bed, stroke) }
+
+  // Every chip can be built with, and nothing that Build has drawn is left for it to take.
+  claim every atom, home in lattice.homes {
+    bed.has(atom, home)
+      == if self is :build {
+        (old bed).has(atom, home) and not stroke.covers(home)
+      } else {
+        (old bed).has(atom, home) or home != (old lattice.homes)[atom]
+      }
+  }
 
   match self {
     :warm => {}
-    :scratch | :punch | :carve => cut(edit lattice, stroke, 1, edit dice)
-    :pepper => cut(edit lattice, stroke, pepper_share, edit dice)
-    :build => build(edit lattice, stroke)
+    :scratch | :punch | :carve => cut(edit lattice, edit bed, stroke, 1, edit dice)
+    :pepper => cut(edit lattice, edit bed, stroke, pepper_share, edit dice)
+    :build => {
+      build(edit lattice, bed, stroke)
+      for atom, home in lattice.homes {
+        if stroke.covers(home) { bed.remove(atom) }
+      }
+    }
   }
 }
 
-fn cut(edit lattice: Lattice, stroke: Stroke, share: F32, edit dice: Dice) {
+fn cut(edit lattice: Lattice, edit bed: Bed, stroke: Stroke, share: F32, edit dice: Dice) {
   claim every atom, home in old lattice.homes {
     lattice.homes[atom] == home or (stroke.covers(home) and not stroke.covers(lattice.homes[atom]))
   }
 
   claim if share == 1 { is_cleared(lattice, stroke) }
+  claim every atom, home in lattice.homes {
+    bed.has(atom, home) == ((old bed).has(atom, home) or home != (old lattice.homes)[atom])
+  }
 
   chips = lattice.homes.filter(home => stroke.covers(home) and dice.fraction() < share)
   if chips.is_empty() { return }
@@ -86,18 +112,33 @@ fn cut(edit lattice: Lattice, stroke: Stroke, share: F32, edit dice: Dice) {
   }
 
   carry(edit lattice, chips, landings)
-}
-
-fn build(edit lattice: Lattice, stroke: Stroke) {
-  claim every atom, home in old lattice.homes {
-    lattice.homes[atom] == home or Tool.build.may_move(stroke, home, lattice.homes[atom])
+  prove every atom, home in lattice.homes {
+    landings.has(home) == (home != (old lattice.homes)[atom])
   }
 
-  claim is_filled(lattice, stroke)
+  for k, site in landings {
+    invariant every atom, home in lattice.homes {
+      bed.has(atom, home) == ((old bed).has(atom, home) or landings[..k].has(home))
+    }
+
+    if lattice.occupants[site] is some(chip) { bed.add(chip, site) }
+  }
+}
+
+fn build(edit lattice: Lattice, bed: Bed, stroke: Stroke) {
+  claim every atom, home in old lattice.homes {
+    lattice.homes[atom] == home or Tool.build.may_move(stroke, bed, atom, home, lattice.homes[atom])
+  }
+
+  claim is_filled(lattice, bed, stroke)
 
   gaps = dish.sites_where(site => lattice.is_vacant(site) and stroke.covers(site))
+
+  // These are in reading order, so the bed is used from the top down.
   spares = dish.sites_where(
-    site => dish.row(site) >= dish.bed_row and lattice.has_atom(site) and not stroke.covers(site)
+    site => lattice.occupants[site] is some(atom)
+      and bed.has(atom, site)
+      and not stroke.covers(site)
   )
   carry(edit lattice, spares, gaps)
 }

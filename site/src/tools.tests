@@ -16,9 +16,9 @@ fn atoms_under(lattice: Lattice, stroke: Stroke) -> Int {
 
 test "a cut clears its whole path into the bed, and touches nothing else" {
   tool = each(Tool.scratch, Tool.punch, Tool.carve)
-  var lattice = slab(), dice = Dice(1)
+  var lattice = slab(), bed = Bed(), dice = Dice(1)
   stroke = Stroke { from: vec2(30, 45), to: vec2(60, 20), radius: tool.radius }
-  tool.apply(edit lattice, stroke, edit dice)
+  tool.apply(edit lattice, edit bed, stroke, edit dice)
 
   before = slab()
   expect atoms_under(lattice, stroke) == 0
@@ -27,29 +27,29 @@ test "a cut clears its whole path into the bed, and touches nothing else" {
 }
 
 test "half a second of pepper knocks out about a fifth of the atoms under it" {
-  var lattice = slab(), dice = Dice(1)
+  var lattice = slab(), bed = Bed(), dice = Dice(1)
   stroke = Stroke { from: vec2(72, 36), to: vec2(72, 36), radius: 9 }
-  for _ in 0..30 { Tool.pepper.apply(edit lattice, stroke, edit dice) }
+  for _ in 0..30 { Tool.pepper.apply(edit lattice, edit bed, stroke, edit dice) }
   expect 70 < 100 * atoms_under(lattice, stroke) / atoms_under(slab(), stroke) < 87
 }
 
 test "building fills its path from the bed, until the bed is empty" {
-  var lattice = slab(), dice = Dice(1)
+  var lattice = slab(), bed = Bed(), dice = Dice(1)
   wire = Stroke { from: vec2(10, 4), to: vec2(40, 4), radius: 1.5 }
-  Tool.build.apply(edit lattice, wire, edit dice)
+  Tool.build.apply(edit lattice, edit bed, wire, edit dice)
   expect atoms_under(lattice, wire) == dish.sites_where(site => wire.covers(site)).size > 90
   expect in_bed(lattice) == in_bed(slab()) - atoms_under(lattice, wire)
 
   bar = Stroke { from: vec2(0, 4), to: vec2(128, 4), radius: 5 }
-  Tool.build.apply(edit lattice, bar, edit dice)
+  Tool.build.apply(edit lattice, edit bed, bar, edit dice)
   expect in_bed(lattice) == 0 and atoms_under(lattice, bar) == in_bed(slab())
 }
 
 test "no stroke loses an atom or miscounts a bond" (strokes: List<(Tool, u8, u8, u8, u8)>) {
-  var lattice = slab(), dice = Dice(1)
+  var lattice = slab(), bed = Bed(), dice = Dice(1)
   for (tool, x, y, end_x, end_y) in strokes {
     (from, to) = (vec2(F32(x) - 20, F32(y) - 20), vec2(F32(end_x), F32(end_y)))
-    tool.apply(edit lattice, Stroke { from, to, radius: tool.radius * 2 }, edit dice)
+    tool.apply(edit lattice, edit bed, Stroke { from, to, radius: tool.radius * 2 }, edit dice)
   }
 
   expect Set.of(lattice.homes).size == 4800 and lattice.bonds == recount_bonds(lattice)
@@ -96,10 +96,10 @@ test "a stroke covers just the sites within its radius of its path" (tool: Tool,
 }
 
 test "chips fall as far as they can, and none hangs over a gap" (strokes: List<(Tool, Drag)>) {
-  var lattice = slab(), dice = Dice(1)
+  var lattice = slab(), bed = Bed(), dice = Dice(1)
   for (tool, drag) in strokes {
     (stroke, before) = (drag.stroke(tool), lattice.homes)
-    tool.apply(edit lattice, stroke, edit dice)
+    tool.apply(edit lattice, edit bed, stroke, edit dice)
     if tool == :build { continue }
 
     for atom, home in lattice.homes {

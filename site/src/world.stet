@@ -1,4 +1,5 @@
 // The dish and all that acts on it. It lives on the CPU, and picture.stet draws it.
+import ./bed { Bed }
 import ./dice { Dice }
 import ./heat { Flame, Heat }
 import ./history { History }
@@ -20,6 +21,7 @@ pub type World {
   pub readonly heat: Heat = Heat(),
   pub readonly first_bonds: Int = 0,
   pub readonly history: History = History(0),
+  bed: Bed = Bed(),
   steps: Int = 0,
   motion: Motion,
   dice: Dice,
@@ -45,6 +47,7 @@ pub fn World.load(edit self, specimen: Specimen) {
   @specimen = specimen
   specimen.arrange(edit @lattice)
   trips.launch(edit @trips, @lattice)
+  @bed = Bed()
   @heat = Heat()
   @first_bonds = @lattice.bonds
   @history = History(@lattice.bonds)
@@ -52,10 +55,11 @@ pub fn World.load(edit self, specimen: Specimen) {
 
 pub fn World.apply(edit self, tool: Tool, stroke: Stroke) {
   claim every atom, home in old @lattice.homes {
-    @lattice.homes[atom] == home or tool.may_move(stroke, home, @lattice.homes[atom])
+    @lattice.homes[atom] == home
+      or tool.may_move(stroke, old @bed, atom, home, @lattice.homes[atom])
   }
 
-  tool.apply(edit @lattice, stroke, edit @dice)
+  tool.apply(edit @lattice, edit @bed, stroke, edit @dice)
   trips.launch(edit @trips, @lattice)
 }
 

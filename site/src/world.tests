@@ -172,3 +172,20 @@ test "Build uses just the spare atoms, from the top down, whatever was cut or bu
     expect path.all(site => world.lattice.has_atom(site)) or not is_spare.has(true)
   }
 }
+
+test "Build leaves a low wire alone after it's been warmed, but not after a new specimen" {
+  var world = World(1)
+  drag(edit world, :build, 30, 70, 67)
+  flame = Flame { at: vec2(50, 67), radius: 3, kelvin: 900 }
+  cold = world.lattice
+  for _ in 0..60 { world.step(heat.cold, flame, 250.0) }
+  expect world.lattice != cold
+
+  drag(edit world, :build, 0, 128, 4)
+  wire = sites_under(Stroke { from: vec2(30, 67), to: vec2(70, 67), radius: 1.5 })
+  expect world.lattice.homes.count(home => dish.row(home) > 65) == wire.size
+
+  world.load(:slab)
+  for y in [4, 8] { drag(edit world, :build, 0, 128, F32(y)) }
+  expect world.lattice.homes.count(home => dish.row(home) > 65) == 0
+}
