@@ -5,6 +5,7 @@ import graphics
 import extra/gestures
 import extra/zoomable/buttons
 import ./bench
+import ./hand { Hand, Intent }
 import ./picture
 import ./settings
 import ./viewport { Viewport }
@@ -15,15 +16,7 @@ const step_ms = 1000.0 / F64(world.steps_per_second)
 var screen: HTMLCanvasElement? = none
 var has_gpu: Bool? = none
 var shown = Viewport()
-var pointers = gestures.Pointers.new()
-var is_panning = false
-
-// Where the pointer last was. It's kept as a pixel, since the view may shift under a drag, and a
-// stroke from its old point of the plane would cut across everything between.
-var last_pixel = (0.0, 0.0)
-
-// The id of the pointer that's pressing the tool, if one is.
-var holder: Int? = none
+var pointers = Hand()
 
 // A browser may take its GPU away, as after a long sleep, and then have none for a while. The atoms
 // are on the CPU, so they outlast that.
@@ -62,48 +55,18 @@ task play {
   }
 }
 
-// One finger or the main button works the tool. A second finger or any other button moves the view.
-fn press(event: PointerEvent) {
-  @pointers.press(event)
-  @is_panning = event.button != 0 or @pointers.count() > 1
-  @holder = if @is_panning { none } else { event.id }
-  @last_pixel = (event.x, event.y)
+fn obey(intent: Intent?, event: PointerEvent) {
+  asked = intent else return
   point = @shown.point_under(event.x, event.y)
-  if @is_panning {
-    bench.interrupt(event.time_stamp)
-  } else if event.touch {
-    bench.touch(point, event.time_stamp)
-  } else {
-    bench.press(point)
+  match asked {
+    :press if event.touch => bench.touch(point, event.time_stamp)
+    :press => bench.press(point)
+    :move((x, y)) => bench.move(@shown.point_under(x, y), point)
+    :release => bench.release()
+    :leave => bench.leave()
+    :interrupt => bench.interrupt(event.time_stamp)
+    :pan(motion) => @shown.follow(motion)
   }
-}
-
-// A mouse may pass over the dish while a finger is at work, and has no part in that.
-fn is_bystander(event: PointerEvent) -> Bool { @holder is some(id) and id != event.id }
-
-fn move(event: PointerEvent) {
-  if is_bystander(event) { return }
-  motion = @pointers.move(event)
-  if not @is_panning {
-    (x, y) = replace(edit @last_pixel, (event.x, event.y))
-    bench.move(@shown.point_under(x, y), @shown.point_under(event.x, event.y))
-  } else if motion is some(gesture) {
-    @shown.follow(gesture)
-  }
-}
-
-fn lift(event: PointerEvent) {
-  if is_bystander(event) { return }
-  @holder = none
-  @pointers.lift(event)
-  if @pointers.count() == 0 { @is_panning = false }
-  bench.release()
-}
-
-fn leave(event: PointerEvent) {
-  if is_bystander(event) { return }
-  @holder = none
-  bench.leave()
 }
 
 fn turn_wheel(event: PointerEvent) {
@@ -120,11 +83,11 @@ pub view Stage() {
       role="img"
       aria-label="A crystal in a dish, with each atom colored by its number of neighbors"
       on.mount={@screen = element}
-      on.pointerdown={press(event)}
-      on.pointermove={move(event)}
-      on.pointerup={lift(event)}
-      on.pointercancel={lift(event)}
-      on.pointerleave={leave(event)}
+      on.pointerdown={obey(@pointers.press(event), event)}
+      on.pointermove={obey(@pointers.move(event), event)}
+      on.pointerup={obey(@pointers.lift(event), event)}
+      on.pointercancel={obey(@pointers.lift(event), event)}
+      on.pointerleave={obey(@pointers.leave(event), event)}
       on.contextmenu.prevent={}
       on.wheel.prevent={turn_wheel(event)}
     ></canvas>
