@@ -636,12 +636,12 @@ test "one finger leaves the same crystal as the mouse does, however it taps or d
   expect readings_after_strokes(tool, true) == readings_after_strokes(tool, false)
 }
 
-fn readings_after_scratch(mouse_strays: Bool) -> List<Text> {
+fn readings_after_scratch(mouse_strays: Bool, clicks: Bool = false) -> List<Text> {
   tab = open_page_with(:scratch)
   land(tab, 30.0, 60)
   slide(tab, 37.0, 60)
   if mouse_strays {
-    point_at(tab, 80.0, 30)
+    if clicks { drag(tab, 80.0, 80.0, 30) } else { point_at(tab, 80.0, 30) }
     tab.hover("Punch")
   }
 
@@ -656,6 +656,11 @@ fn readings_after_scratch(mouse_strays: Bool) -> List<Text> {
 test "a mouse that crosses the dish neither joins a finger's drag nor ends it" {
   set_time_limit(6m)
   expect readings_after_scratch(true) == readings_after_scratch(false)
+}
+
+test "a click of the mouse takes nothing from a finger's drag" {
+  set_time_limit(6m)
+  expect readings_after_scratch(true, clicks: true) == readings_after_scratch(false)
 }
 
 test "the flame heals the slab by itself, until someone touches the dish" {
