@@ -25,6 +25,7 @@ pub type Hand {
 pub fn Hand.new() -> Hand { Hand {} }
 
 pub fn Hand.press(edit self, event: PointerEvent) -> Intent? {
+  if @is_bystander(event) and not event.touch { return none }
   @pointers.press(event)
   @is_panning = event.button != 0 or @pointers.count() > 1
   @holder = if @is_panning { none } else { event.id }
@@ -35,6 +36,13 @@ pub fn Hand.press(edit self, event: PointerEvent) -> Intent? {
 pub fn Hand.move(edit self, event: PointerEvent) -> Intent? {
   if @is_bystander(event) { return none }
   motion = @pointers.move(event)
+
+  // A browser reports a second button as a move.
+  if @holder is not none and event.button > 0 {
+    (@holder, @is_panning) = (none, true)
+    return :interrupt
+  }
+
   if @is_panning { :pan(try motion) } else { :move(replace(edit @last_pixel, (event.x, event.y))) }
 }
 
@@ -52,5 +60,5 @@ pub fn Hand.leave(edit self, event: PointerEvent) -> Intent? {
   :leave
 }
 
-// A mouse may pass over the dish while a finger is at work, and has no part in that.
+// A mouse may pass over the dish or click on it while a finger is at work, and has no part in that.
 fn Hand.is_bystander(self, event: PointerEvent) -> Bool { @holder is some(id) and id != event.id }
