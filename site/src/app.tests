@@ -736,3 +736,19 @@ test "the page fits a phone" {
   expect not tab.overflows_horizontally(css("html"))
   expect tab.bounding_box(css("canvas")).width > 350.0 and tab.bounding_box("Build").y < 600.0
 }
+
+test "a phone on its side shows the whole dish at once" {
+  tab = open_tab("/")
+  tab.resize(667, 375)
+  expect tab.bounding_box(css("canvas")).height < 375.0
+}
+
+test "a pinch whose second finger lands beside the zoom buttons punches no hole" {
+  set_time_limit(6m)
+  tab = open_page_with(:punch)
+  (canvas, button) = (tab.bounding_box(css("canvas")), tab.bounding_box("Zoom in"))
+  land(tab, 72.0, 42)
+  tab.finger_down(css(".stage"), button.x - canvas.x - 10.0, 44.0, finger: 2)
+  tab.finger_up(finger: 1)
+  expect figure(tab, "bonds") == 13_569
+}
