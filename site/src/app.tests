@@ -752,3 +752,21 @@ test "a pinch whose second finger lands beside the zoom buttons punches no hole"
   tab.finger_up(finger: 1)
   expect figure(tab, "bonds") == 13_569
 }
+
+test "in any window, there's room to scroll past the canvas, and only buttons cover it" {
+  set_time_limit(6m)
+  tab = open_tab("/")
+  for (width, height) in [(320, 568), (568, 280), (760, 360), (761, 360), (760, 600), (1100, 680)] {
+    tab.resize(width, height)
+    canvas = tab.bounding_box(css("canvas"))
+    expect canvas.height < 0.85 * F64(height)
+
+    // `point_at` fails if something else is in the way.
+    button = tab.bounding_box("Zoom in")
+    (left, bottom) = (button.x - canvas.x - 3.0, button.y + button.height - canvas.y + 3.0)
+    for x in [6.0, left] { tab.point_at(css("canvas"), x, 6.0) }
+    for x in [6.0, left, canvas.width - 6.0] {
+      for y in [bottom, canvas.height - 6.0] { tab.point_at(css("canvas"), x, y) }
+    }
+  }
+}
