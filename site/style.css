@@ -21,7 +21,8 @@ aside h2, aside dt, .help h3, .odds dt { margin: 0; font-size: 0.7rem; font-weig
 
 main { grid-area: main; display: flex; flex-direction: column; }
 .stage { position: relative; flex: 1; margin: 0.4rem 0.75rem; }
-.zoom { position: absolute; top: 0; right: 0; width: 8rem; height: 3rem; }
+.zoom { position: absolute; top: 0; right: 0; width: 8rem; height: 3rem; pointer-events: none; }
+.zoom > * { pointer-events: auto; }
 canvas { position: absolute; inset: 0; width: 100%; height: 100%; border-radius: var(--radius); touch-action: none; cursor: crosshair; }
 .stage [role=alert] { position: absolute; inset: 45% 0 auto; text-align: center; }
 
@@ -68,10 +69,11 @@ aside .choices button { flex: 1; }
   .zoom { top: 100%; }
 }
 
-/* On a phone, the readings go under the dish, and the page scrolls. */
+/* On a phone, the readings go under the dish, and the page scrolls. A swipe on the dish works the
+   tool, so the dish mustn't fill the screen. */
 @media (max-width: 760px) {
   .page { grid-template: "header" "main" "aside" / minmax(0, 1fr); height: auto; }
-  .stage { flex: none; aspect-ratio: 1.25; }
+  .stage { flex: none; height: min(75vw, 75svh); }
   aside { padding-left: 1.25rem; }
   .page > header { column-gap: 0; }
   .page > header > :is(.choices, p) { order: 1; }
