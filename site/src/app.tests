@@ -705,6 +705,15 @@ test "the help gives the odds at the flame's temperature" {
   expect tab.count(css(".odds")) == 0
 }
 
+test "the help's odds are rounded to the nearest" {
+  tab = open_tab("/")
+  tab.type("Flame", "1220")
+  tab.click("How it works")
+
+  // These are 1.61, 10.77, 72.15 and 483.17.
+  expect tab.texts(css(".odds dd")) == ["1 in 1.6", "1 in 11", "1 in 72", "1 in 483"]
+}
+
 test "keys pick a tool, pause, and show the bonds" {
   tab = open_tab("/")
   tab.click("Slow")
