@@ -710,7 +710,7 @@ test "the help's odds are rounded to the nearest" {
   tab.type("Flame", "1220")
   tab.click("How it works")
 
-  // These are 1.61, 10.77, 72.15 and 483.17.
+  // These are 1.61, 10.77, 72.15 and 483.15.
   expect tab.texts(css(".odds dd")) == ["1 in 1.6", "1 in 11", "1 in 72", "1 in 483"]
 }
 

@@ -53,6 +53,6 @@ fn odds(lost: BondsLost) -> Text {
   if one_in < 10.0 {
     "1 in {one_in.to_fixed(1)}"
   } else {
-    "1 in {(hop.certain / chance).with_commas()}"
+    "1 in {one_in.round().to_int_clamped().with_commas()}"
   }
 }
