@@ -725,6 +725,14 @@ test "keys pick a tool, pause, and show the bonds" {
   expect tab.texts(css("aside [aria-pressed=true]")) == ["Slow"]
 }
 
+test "the keyboard alone can reach the dish, and punch a hole" {
+  set_time_limit(6m)
+  tab = open_page()
+  tab.focus("How it works")
+  for key in ["3", "tab", "right", "space"] { tab.press(key) }
+  expect figure(tab, "change") < 0
+}
+
 test "the atoms outlast a lost GPU, and R starts the specimen over" {
   set_time_limit(6m)
   tab = open_page()
