@@ -733,6 +733,37 @@ test "the keyboard alone can reach the dish, and punch a hole" {
   expect figure(tab, "change") < 0
 }
 
+// Drags round three sides of a box from the middle of the canvas, 10 pixels at a time, and then
+// moves on without pressing.
+fn readings_after_path(tool: Tool, by_keys: Bool) -> List<Text> {
+  began = Clock.monotonic()
+  tab = open_page_with(tool)
+  var at = pixel_of(tab, 64.0, 44.5)
+  if by_keys { tab.focus(css("canvas")) }
+  for k, key in ["left", "left", "left", "up", "up", "up", "up", "up", "right", "down", "right"] {
+    at.0 += F64(10 * (Int(key == "right") - Int(key == "left")))
+    at.1 += F64(10 * (Int(key == "down") - Int(key == "up")))
+    if by_keys { tab.press(key) } else { tab.point_at(css("canvas"), at.0, at.1) }
+    match k {
+      0 => if by_keys { tab.key_down("space") } else { tab.pointer_down() }
+      4 if by_keys => tab.key_repeat("space")
+      9 => if by_keys { tab.key_up("space") } else { tab.pointer_up() }
+      else => {}
+    }
+
+    wait(16ms)
+  }
+
+  expect figure(tab, "change") != 0
+  close_in_step(tab, Clock.monotonic() - began)
+}
+
+test "the keyboard leaves the same crystal as the mouse does, with every tool" {
+  set_time_limit(6m)
+  tool = each(Tool.all)
+  expect readings_after_path(tool, true) == readings_after_path(tool, false)
+}
+
 test "the atoms outlast a lost GPU, and R starts the specimen over" {
   set_time_limit(6m)
   tab = open_page()
