@@ -24,6 +24,8 @@ main { grid-area: main; display: flex; flex-direction: column; }
 .zoom { position: absolute; top: 0; right: 0; width: 8rem; height: 3rem; pointer-events: none; }
 .zoom > * { pointer-events: auto; }
 canvas { position: absolute; inset: 0; width: 100%; height: 100%; border-radius: var(--radius); touch-action: none; cursor: crosshair; }
+#keys-hint { display: none; position: absolute; top: 0.25rem; left: 0.25rem; max-width: calc(100% - 8rem); margin: 0; padding: 0.2rem 0.6rem; border-radius: var(--radius); background: #0f1526; pointer-events: none; }
+canvas:focus-visible + #keys-hint { display: block; }
 .stage [role=alert] { position: absolute; inset: 45% 0 auto; text-align: center; }
 
 .toolbar { display: grid; justify-items: center; gap: 0.4rem; padding: 0 1rem 0.75rem; }

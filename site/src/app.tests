@@ -733,21 +733,24 @@ test "the keyboard alone can reach the dish, and punch a hole" {
   expect figure(tab, "change") < 0
 }
 
-// Drags round three sides of a box from the middle of the canvas, 10 pixels at a time, and then
+// Drags from the middle of the canvas across the longest scratch, 10 pixels at a time, and then
 // moves on without pressing.
 fn readings_after_path(tool: Tool, by_keys: Bool) -> List<Text> {
   began = Clock.monotonic()
   tab = open_page_with(tool)
-  var at = pixel_of(tab, 64.0, 44.5)
+
+  // The page measures its canvas in whole pixels.
+  box = tab.bounding_box(css("canvas"))
+  var at = (box.width.round() / 2.0, box.height.round() / 2.0)
   if by_keys { tab.focus(css("canvas")) }
-  for k, key in ["left", "left", "left", "up", "up", "up", "up", "up", "right", "down", "right"] {
+  for k, key in "left left left up up up up up up up up right down right".words().list() {
     at.0 += F64(10 * (Int(key == "right") - Int(key == "left")))
     at.1 += F64(10 * (Int(key == "down") - Int(key == "up")))
     if by_keys { tab.press(key) } else { tab.point_at(css("canvas"), at.0, at.1) }
     match k {
       0 => if by_keys { tab.key_down("space") } else { tab.pointer_down() }
       4 if by_keys => tab.key_repeat("space")
-      9 => if by_keys { tab.key_up("space") } else { tab.pointer_up() }
+      12 => if by_keys { tab.key_up("space") } else { tab.pointer_up() }
       else => {}
     }
 
@@ -762,6 +765,41 @@ test "the keyboard leaves the same crystal as the mouse does, with every tool" {
   set_time_limit(6m)
   tool = each(Tool.all)
   expect readings_after_path(tool, true) == readings_after_path(tool, false)
+}
+
+test "Shift and an arrow move the view and cut nothing, even while Space is held" {
+  set_time_limit(6m)
+  tab = open_page_with(:carve)
+  tab.click("Zoom in")
+  tab.press_in(css("canvas"), "space")
+  expect figure(tab, "change") == 0  // That only showed the ring.
+
+  tab.key_down("space")
+  carved = readings(tab)
+  expect figure(tab, "change") < 0
+  for _ in 0..8 { tab.press("shift+right") }
+  tab.press("shift+up")
+  tab.key_up("space")
+  expect readings(tab) == carved
+
+  // The square hole is now in the middle of the canvas, with the bulk to its left.
+  look(tab)
+  (x, y) = pixel_of(tab, 64.0, 44.5)
+  expect [-45.0, -40.0, 0.0].all(left => tab.color_at(css("canvas"), x + left, y - 30.0).b < 70)
+  expect [-150.0, -145.0].any(left => tab.color_at(css("canvas"), x + left, y - 30.0).b > 85)
+}
+
+test "a tool that's held by Space stops when the dish loses the focus" {
+  set_time_limit(6m)
+  tab = open_page_with(:pepper)
+  tab.press_in(css("canvas"), "right")
+  tab.key_down("space")
+  wait(100ms)
+  tab.press("tab")
+  peppered = figure(tab, "change")
+  tab.key_up("space")
+  wait(100ms)
+  expect figure(tab, "change") == peppered < 0
 }
 
 test "the atoms outlast a lost GPU, and R starts the specimen over" {

@@ -19,7 +19,7 @@ pub type Hand {
   holder: Int? = none,
   // Where the pointer last was. It's kept as a pixel, since the view may shift under a drag, and a
   // stroke from its old point of the plane would cut across everything between.
-  last_pixel: (F64, F64) = (0.0, 0.0),
+  pub readonly last_pixel: (F64, F64) = (0.0, 0.0),
 }
 
 pub fn Hand.new() -> Hand { Hand {} }

@@ -41,6 +41,9 @@ pub view Help() {
       </p>
       <h3>"Keys"</h3>
       <shortcuts.Sheet commands={commands.all}/>
+      <p>
+        "Tab to the dish to use it by keyboard. The arrows move the ring, Space works the tool, and Shift with an arrow moves the view."
+      </p>
       <p>"Scroll or pinch to zoom. Drag with the right button or two fingers to move about."</p>
     </dialog.Dialog>
   }

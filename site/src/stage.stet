@@ -13,6 +13,10 @@ import ./world { World }
 
 const step_ms = 1000.0 / F64(world.steps_per_second)
 
+// An arrow key moves the ring by this many pixels, or with Shift, the view by this many.
+const ring_step = 10.0
+const view_step = 50.0
+
 var screen: HTMLCanvasElement? = none
 var has_gpu: Bool? = none
 var shown = Viewport()
@@ -75,12 +79,79 @@ fn turn_wheel(event: PointerEvent) {
   @shown.follow(gestures.wheel(event, always_zooms: true))
 }
 
+// The keyboard is one more pointer, with an id that no browser gives. It takes over the ring where
+// that is, or else starts in the middle.
+fn key_pointer(across: F64 = 0.0, down: F64 = 0.0) -> PointerEvent {
+  (width, height) = (F64(@shown.size.x), F64(@shown.size.y))
+  (x, y) = if bench.reach is none { (width / 2.0, height / 2.0) } else { @pointers.last_pixel }
+  PointerEvent { id: -2, x: (x + across).clamp(0.0, width), y: (y + down).clamp(0.0, height) }
+}
+
+table arrow(key: Str) -> (F64, F64)? {
+  "ArrowLeft"  => (-1.0, 0.0)
+  "ArrowRight" => (1.0, 0.0)
+  "ArrowUp"    => (0.0, -1.0)
+  "ArrowDown"  => (0.0, 1.0)
+  else         => none
+}
+
+fn press_key(event: KeyEvent) {
+  if event.ctrl or event.alt or event.meta { return }
+  if event.key == " " {
+    event.prevent_default()
+    if not event.repeat { press_space() }
+  } else if arrow(event.key) is some((across, down)) {
+    event.prevent_default()
+    if event.shift {
+      lift_space()
+      @shown.follow(gestures.Motion {
+        x: 0.0,
+        y: 0.0,
+        dx: -across * view_step,
+        dy: -down * view_step,
+      })
+
+      move_ring(0.0, 0.0)
+    } else {
+      move_ring(across * ring_step, down * ring_step)
+    }
+  }
+}
+
+fn move_ring(across: F64, down: F64) {
+  pointer = key_pointer(across, down)
+  obey(@pointers.move(pointer), pointer)
+}
+
+// Nothing is cut until the ring has shown where.
+fn press_space() {
+  pointer = key_pointer()
+  obey(
+    if bench.reach is none { @pointers.move(pointer) } else { @pointers.press(pointer) },
+    pointer,
+  )
+}
+
+fn lift_space() {
+  pointer = key_pointer()
+  obey(@pointers.lift(pointer), pointer)
+}
+
+// A key that's let go elsewhere is never reported.
+fn lose_focus() {
+  lift_space()
+  pointer = key_pointer()
+  obey(@pointers.leave(pointer), pointer)
+}
+
 pub view Stage() {
   live scale = @shown.zoom.scale
 
   <div class="stage">
     <canvas
-      role="img"
+      role="application"
+      tabindex="0"
+      aria-describedby="keys-hint"
       aria-label="A crystal in a dish, with each atom colored by its number of neighbors"
       on.mount={@screen = element}
       on.pointerdown={obey(@pointers.press(event), event)}
@@ -90,7 +161,13 @@ pub view Stage() {
       on.pointerleave={obey(@pointers.leave(event), event)}
       on.contextmenu.prevent={}
       on.wheel.prevent={turn_wheel(event)}
+      on.keydown={press_key(event)}
+      on.keyup={if event.key == " " { lift_space() }}
+      on.blur={lose_focus()}
     ></canvas>
+    <p id="keys-hint">
+      "Arrows move the ring. Hold Space to use the tool. Shift and arrows move the view."
+    </p>
     <div class="zoom">
       <buttons.Buttons
         can_zoom_in={@scale < viewport.most_zoom}

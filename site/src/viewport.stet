@@ -10,7 +10,7 @@ pub const most_zoom = 8.0
 const whole = plane.size + vec2(4, 4)
 
 // `size` is the canvas's size in CSS pixels.
-pub type Viewport { size: Vec2 = vec2(1, 1), pub readonly zoom: Zoom = Zoom() }
+pub type Viewport { pub readonly size: Vec2 = vec2(1, 1), pub readonly zoom: Zoom = Zoom() }
 
 pub fn Viewport.new() -> Viewport { Viewport {} }
 
