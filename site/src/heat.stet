@@ -11,6 +11,7 @@ pub data Flame { at: Vec2, radius: F32, kelvin: Kelvin }
 
 pub type Heat { pub readonly kelvins: List<Kelvin>, pub readonly coolest: Kelvin = cold }
   where kelvins.size == dish.site_count
+  claim @kelvins.has(@coolest) and every kelvin in @kelvins { kelvin >= @coolest }
 
 pub fn Heat.new() -> Heat { Heat { kelvins: List.filled(dish.site_count, cold) } }
 

@@ -74,7 +74,11 @@ fn packed_site(atom: Atom) -> Site {
 
 pub fn Lattice.has_atom(self, site: Site) -> Bool { @occupants[site] is not none }
 
-pub fn Lattice.is_vacant(self, site: Site) -> Bool { not @has_atom(site) and dish.is_inside(site) }
+pub fn Lattice.is_vacant(self, site: Site) -> Bool {
+  claim result == (dish.is_inside(site) and not @homes.has(site))
+
+  not @has_atom(site) and dish.is_inside(site)
+}
 
 pub fn Lattice.neighbors(self, site: Site) -> Neighbors {
   require dish.is_inside(site)

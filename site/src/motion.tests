@@ -226,6 +226,32 @@ test "hops come at the stated rate at every pace, for one atom as for many" {
   expect is_within_percent(percent, hops, expected)
 }
 
+// Two atoms can lie in a pen in 21 ways, and are bonded in 12. Boltzmann's law makes each of those
+// likelier than each of the others by exp(2320 K / T), which is e² here.
+test "two atoms in a pen are bonded as often as Boltzmann's law says, and hop at the stated rate" {
+  set_time_limit(2m)
+  (heat, watched) = (heat_in_pens(:atom, [1160; 7]), pens(:atom))
+  var lattice = with_walkers(), motion = Motion(1), hops = 0, apart = 0
+  for k, gap in pens(:gap) {
+    lattice.move(lattice.occupants[gap + 1] else panic("the bulk has a hole"), watched[k] + 1)
+  }
+
+  all_bonded = lattice.bonds
+  _ = motion.step(edit lattice, heat, 100.0)
+  for _ in 0..4000 {
+    hops += motion.step(edit lattice, heat, 12.0)
+    apart += all_bonded - lattice.bonds
+  }
+
+  (looks, weight) = (F64(4000 * watched.size), 2.0.exp())
+  total = 12.0 * weight + 9.0
+  expect is_within_percent(1.0, apart, looks * 9.0 / total)
+
+  // Over all 21 ways, 36 hops keep the bond, 30 break it, 30 make it, and 24 leave the two apart.
+  rate = (36.0 * weight + 30.0 + 30.0 + 24.0) / total / 6.0 * (-0.5).exp()
+  expect is_within_percent(1.0, hops, looks * 12.0 * rate)
+}
+
 test "a pause stops every atom at once, even after a step that was cut short" {
   var lattice = with_vapor(), motion = Motion(1)
   expect motion.step(edit lattice, even_heat(hop.hottest), 1e9) > 1000

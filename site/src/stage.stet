@@ -6,10 +6,11 @@ import extra/gestures
 import extra/zoomable/buttons
 import ./bench
 import ./hand { Hand, Intent }
+import ./lattice { Lattice }
 import ./picture
 import ./settings
 import ./viewport { Viewport }
-import ./world { World }
+import ./world
 
 const step_ms = 1000.0 / F64(world.steps_per_second)
 
@@ -74,7 +75,7 @@ fn obey(intent: Intent?, event: PointerEvent) {
 }
 
 fn turn_wheel(event: PointerEvent) {
-  claim never uses World.apply
+  claim never uses Lattice.move
 
   @shown.follow(gestures.wheel(event, always_zooms: true))
 }

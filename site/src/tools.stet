@@ -46,13 +46,13 @@ pub spec fn Tool.may_move(
 }
 
 // No atom is left under the stroke, unless the rest of the dish is full.
-spec fn is_cleared(lattice: Lattice, stroke: Stroke) -> Bool {
+pub spec fn is_cleared(lattice: Lattice, stroke: Stroke) -> Bool {
   (every home in lattice.homes { not stroke.covers(home) })
     or every site: Site { stroke.covers(site) or not lattice.is_vacant(site) }
 }
 
 // No gap is left under the stroke, unless the rest of the bed is empty.
-spec fn is_filled(lattice: Lattice, bed: Bed, stroke: Stroke) -> Bool {
+pub spec fn is_filled(lattice: Lattice, bed: Bed, stroke: Stroke) -> Bool {
   (every site: Site { not (stroke.covers(site) and lattice.is_vacant(site)) })
     or every atom, home in lattice.homes { stroke.covers(home) or not bed.has(atom, home) }
 }

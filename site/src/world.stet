@@ -59,6 +59,9 @@ pub fn World.apply(edit self, tool: Tool, stroke: Stroke) {
       or tool.may_move(stroke, old @bed, atom, home, @lattice.homes[atom])
   }
 
+  claim if tool is :scratch | :punch | :carve { tools.is_cleared(@lattice, stroke) }
+  claim if tool is :build { tools.is_filled(@lattice, old @bed, stroke) }
+
   tool.apply(edit @lattice, edit @bed, stroke, edit @dice)
   trips.launch(edit @trips, @lattice)
 }
@@ -73,6 +76,10 @@ pub fn World.step(edit self, oven: Kelvin, flame: Flame?, tries: F64) {
     is_as_left(now, old @lattice)
       and last Heat.step(warmed) returned _
       and is_hop(now, warmed.kelvins, atom, to)
+  }
+
+  claim before hop.attempt(heat: felt) {
+    last Heat.step(warmed) returned _ and felt == warmed.kelvins
   }
 
   claim last Heat.step(warmed) returned _ and identical(@heat, warmed)
