@@ -112,6 +112,8 @@ fn cut(edit lattice: Lattice, edit bed: Bed, stroke: Stroke, share: F32, edit di
   }
 
   carry(edit lattice, chips, landings)
+
+  // The landings were all empty, so the atoms on them now are just the chips.
   prove every atom, home in lattice.homes {
     landings.has(home) == (home != (old lattice.homes)[atom])
   }
