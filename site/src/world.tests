@@ -189,3 +189,47 @@ test "Build leaves a low wire alone after it's been warmed, but not after a new 
   for y in [4, 8] { drag(edit world, :build, 0, 128, F32(y)) }
   expect world.lattice.homes.count(home => dish.row(home) > 65) == 0
 }
+
+// Presses at a site, and drags along its row in steps of two atoms.
+fn sweep(edit world: World, tool: Tool, row: Int, from_x: Int = 2, to_x: Int = 126) {
+  y = F32(row) * plane.row_height
+  for x in from_x..=to_x by 2 {
+    (from, to) = (vec2(F32(max(x - 2, from_x)), y), vec2(F32(x), y))
+    world.apply(tool, Stroke { from, to, radius: tool.radius })
+  }
+}
+
+test "chips don't pass through the ring's wall" {
+  var world = World(1)
+  world.load(:cutouts)
+  [hole] = holes(world.lattice) else panic("Shapes has one hole")
+  for row in [8, 14, 20, 26, 32] { sweep(edit world, :carve, row) }
+  expect hole.count(site => world.lattice.is_vacant(site)) == 90
+}
+
+test "a groove inside the bed doesn't fill in behind the tool" {
+  var world = World(1)
+  sweep(edit world, :scratch, 86, from_x: 70, to_x: 110)
+  y = 86 * plane.row_height
+  groove = sites_under(Stroke { from: vec2(70, y), to: vec2(110, y), radius: Tool.scratch.radius })
+  expect groove.count(site => world.lattice.is_vacant(site)) == 121
+}
+
+test "a punch still clears its path when every empty site is sealed in" {
+  var world = World(1)
+  (top, floor) = (plane.row_height, 88 * plane.row_height)
+  corners = [vec2(1, floor), vec2(1, top), vec2(127, top), vec2(127, floor)]
+  for k in 0..3 {
+    world.apply(:build, Stroke { from: corners[k], to: corners[k + 1], radius: 0.75 })
+  }
+
+  for site in dish.sites_where(site => world.lattice.is_vacant(site)) {
+    for direction in 0..6 { expect dish.is_inside(dish.neighbor(site, direction)) }
+  }
+
+  punch = Stroke { from: vec2(64, 34), to: vec2(64, 34), radius: 5 }
+  expect sites_under(punch).count(site => world.lattice.has_atom(site)) > 80
+  world.apply(:punch, punch)
+  expect sites_under(punch).count(site => world.lattice.has_atom(site)) == 0
+  expect Set.of(world.lattice.homes).size == 4800
+}
