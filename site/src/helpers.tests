@@ -13,3 +13,28 @@ pub fn recount_bonds(lattice: Lattice) -> Int {
 
   bonds
 }
+
+// Splits some sites into the groups that hang together.
+pub fn clumps(sites: [dish.Site]) -> List<List<dish.Site>> {
+  var unseen = Set.of(sites), found = List<List<dish.Site>>()
+  for first in sites {
+    if not unseen.has(first) { continue }
+    _ = unseen.swap_remove(first)
+    var clump: List<dish.Site> = [first], next = 0
+    while next < clump.size {
+      for direction in 0..6 {
+        site = dish.neighbor(clump[next], direction)
+        if unseen.has(site) {
+          _ = unseen.swap_remove(site)
+          clump.push(site)
+        }
+      }
+
+      next += 1
+    }
+
+    found.push(clump)
+  }
+
+  found
+}

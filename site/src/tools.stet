@@ -4,6 +4,7 @@ import shading { Vec2, abs }
 import ./bed { Bed }
 import ./dice { Dice }
 import ./dish { Site }
+import ./holes { is_sealed }
 import ./lattice { Atom, Lattice }
 import ./plane
 
@@ -51,6 +52,13 @@ pub spec fn is_cleared(lattice: Lattice, stroke: Stroke) -> Bool {
     or every site: Site { stroke.covers(site) or not lattice.is_vacant(site) }
 }
 
+// No chip has landed in a hole that was sealed, unless no other site outside the stroke is empty.
+pub spec fn is_kept_out_of_holes(before: Lattice, after: Lattice, stroke: Stroke) -> Bool {
+  (every home in after.homes { not is_sealed(before, home) }) or every site: Site {
+    stroke.covers(site) or is_sealed(before, site) or not after.is_vacant(site)
+  }
+}
+
 // No gap is left under the stroke, unless the rest of the bed is empty.
 pub spec fn is_filled(lattice: Lattice, bed: Bed, stroke: Stroke) -> Bool {
   (every site: Site { not (stroke.covers(site) and lattice.is_vacant(site)) })
@@ -63,6 +71,7 @@ pub fn Tool.apply(self, edit lattice: Lattice, edit bed: Bed, stroke: Stroke, ed
   }
 
   claim if self is :scratch | :punch | :carve { is_cleared(lattice, stroke) }
+  claim if self is not :build { is_kept_out_of_holes(old lattice, lattice, stroke) }
   claim if self is :build { is_filled(lattice, old bed, stroke) }
 
   // Every chip can be built with, and nothing that Build has drawn is left for it to take.
@@ -94,6 +103,7 @@ fn cut(edit lattice: Lattice, edit bed: Bed, stroke: Stroke, share: F32, edit di
   }
 
   claim if share == 1 { is_cleared(lattice, stroke) }
+  claim is_kept_out_of_holes(old lattice, lattice, stroke)
   claim every atom, home in lattice.homes {
     bed.has(atom, home) == ((old bed).has(atom, home) or home != (old lattice.homes)[atom])
   }

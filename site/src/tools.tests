@@ -1,5 +1,5 @@
 import shading { vec2 }
-import ./helpers { recount_bonds }
+import ./helpers { clumps, recount_bonds }
 import ./specimens { Specimen }
 
 fn slab() -> Lattice {
@@ -108,5 +108,40 @@ test "chips fall as far as they can, and none hangs over a gap" (strokes: List<(
         expect not lattice.is_vacant(below) or stroke.covers(below)
       }
     }
+  }
+}
+
+// Goes by README.md's words for a sealed hole, with none of the code that looks for one.
+fn sites_in_sealed_holes(lattice: Lattice) -> Set<Site> {
+  groups = clumps(dish.sites_where(site => lattice.is_vacant(site)))
+  Set.of(groups.filter(group => not group.any(is_beside_rim)).flat_map(group => group))
+}
+
+fn is_beside_rim(site: Site) -> Bool {
+  [0, 1, 2, 3, 4, 5].any(direction => not dish.is_inside(dish.neighbor(site, direction)))
+}
+
+// Most strokes are low in the dish, so that they make holes where chips would fall.
+test "chips take the lowest sites that weren't sealed, whatever was cut or built before" (
+  specimen: Specimen,
+  strokes: List<(Tool, Drag)>,
+) {
+  set_time_limit(2m)
+  var lattice = Lattice(), bed = Bed(), dice = Dice(1)
+  specimen.arrange(edit lattice)
+  for (tool, drag) in strokes {
+    upright = drag.stroke(tool)
+    (from, to) =
+      (vec2(upright.from.x, 74 - upright.from.y / 3), vec2(upright.to.x, 74 - upright.to.y / 3))
+    (stroke, before) = (Stroke { ..upright, from, to }, lattice)
+    tool.apply(edit lattice, edit bed, stroke, edit dice)
+    if tool == :build { continue }
+
+    sealed = sites_in_sealed_holes(before)
+    room = dish
+      .sites_where(site => before.is_vacant(site) and not stroke.covers(site))
+      .sorted_by(site => (sealed.has(site), height_in_heap(site, stroke)))
+    landings = dish.sites_where(site => before.is_vacant(site) and lattice.has_atom(site))
+    expect landings == room[..landings.size].sorted()
   }
 }

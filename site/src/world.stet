@@ -60,6 +60,7 @@ pub fn World.apply(edit self, tool: Tool, stroke: Stroke) {
   }
 
   claim if tool is :scratch | :punch | :carve { tools.is_cleared(@lattice, stroke) }
+  claim if tool is not :build { tools.is_kept_out_of_holes(old @lattice, @lattice, stroke) }
   claim if tool is :build { tools.is_filled(@lattice, old @bed, stroke) }
 
   tool.apply(edit @lattice, edit @bed, stroke, edit @dice)

@@ -1,5 +1,6 @@
 import shading { vec2 }
 import ./dish
+import ./helpers { clumps }
 import ./plane
 
 test "a flame mends bonds under it, and leaves the rest of the slab alone" {
@@ -21,31 +22,6 @@ fn baked(specimen: Specimen, kelvin: Kelvin, steps: Int) -> Lattice {
   world.load(specimen)
   for _ in 0..steps { world.step(kelvin, none, 250.0) }
   world.lattice
-}
-
-// Splits some sites into the groups that hang together.
-fn clumps(sites: [dish.Site]) -> List<List<dish.Site>> {
-  var unseen = Set.of(sites), found = List<List<dish.Site>>()
-  for first in sites {
-    if not unseen.has(first) { continue }
-    _ = unseen.swap_remove(first)
-    var clump: List<dish.Site> = [first], next = 0
-    while next < clump.size {
-      for direction in 0..6 {
-        site = dish.neighbor(clump[next], direction)
-        if unseen.has(site) {
-          _ = unseen.swap_remove(site)
-          clump.push(site)
-        }
-      }
-
-      next += 1
-    }
-
-    found.push(clump)
-  }
-
-  found
 }
 
 fn holes(lattice: Lattice) -> List<List<dish.Site>> {
