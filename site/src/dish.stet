@@ -56,6 +56,14 @@ pub fn neighbor(site: Site, direction: Direction) -> Site {
   site + steps[direction]
 }
 
+// Whether a site is one of the outermost that an atom may sit on.
+pub fn is_beside_rim(site: Site) -> Bool {
+  require is_inside(site)
+  claim result == any direction in 0..6 { not is_inside(neighbor(site, direction)) }
+
+  not (2 <= row(site) < rows - 2 and 4 <= column(site) < columns - 4)
+}
+
 // Whether two sites' centers are exactly one atom apart. A row is √3 times as high as a column is
 // wide, and an atom is two columns across.
 pub spec fn touch(a: Site, b: Site) -> Bool {

@@ -110,15 +110,10 @@ fn cut(edit lattice: Lattice, edit bed: Bed, stroke: Stroke, share: F32, edit di
 
   chips = lattice.homes.filter(home => stroke.covers(home) and dice.fraction() < share)
   if chips.is_empty() { return }
-  var landings = dish.sites_where(site => lattice.is_vacant(site) and not stroke.covers(site))
-  landings.sort_by(site => height_in_heap(site, stroke))
+  landings = landings_for(lattice, stroke)
   prove every chip in chips { stroke.covers(chip) }
   prove if share == 1 {
     every home in lattice.homes { chips.has(home) == stroke.covers(home) }
-  }
-
-  prove every site: Site {
-    landings.has(site) == (lattice.is_vacant(site) and not stroke.covers(site))
   }
 
   carry(edit lattice, chips, landings)
@@ -155,6 +150,25 @@ fn build(edit lattice: Lattice, bed: Bed, stroke: Stroke) {
   carry(edit lattice, spares, gaps)
 }
 
+// The sites that a stroke's chips may take, in order. Those in sealed holes are the last resort.
+fn landings_for(lattice: Lattice, stroke: Stroke) -> List<Site> {
+  claim result.all_distinct(site => site)
+  claim every site: Site {
+    result.has(site) == (lattice.is_vacant(site) and not stroke.covers(site))
+  }
+
+  claim every later in 0..result.size {
+    every earlier in 0..later {
+      if is_sealed(lattice, result[earlier]) { is_sealed(lattice, result[later]) }
+    }
+  }
+
+  is_in_hole = holes.sealed_sites(lattice)
+  var room = dish.sites_where(site => lattice.is_vacant(site) and not stroke.covers(site))
+  room.sort_by(site => height_in_heap(site, stroke))
+  room.filter(site => not is_in_hole[site]) + room.filter(site => is_in_hole[site])
+}
+
 // Chips fill the lowest places first, and favor those under the tool, so they pile up like sand.
 fn height_in_heap(site: Site, stroke: Stroke) -> Int {
   at = plane.center(site)
@@ -186,6 +200,8 @@ fn carry(edit lattice: Lattice, sources: [Site], gaps: [Site]) {
 
   claim (every site in sources { not lattice.has_atom(site) })
     or every site in gaps { lattice.has_atom(site) }
+
+  claim every k, site in gaps { lattice.has_atom(site) == (k < sources.size) }
 
   for k in 0..min(sources.size, gaps.size) {
     invariant is_carried(old lattice, lattice, sources, gaps, k)
