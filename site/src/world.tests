@@ -209,3 +209,26 @@ test "a punch still clears its path when every empty site is sealed in" {
   expect sites_under(punch).count(site => world.lattice.has_atom(site)) == 0
   expect Set.of(world.lattice.homes).size == 4800
 }
+
+test "Build takes the whole of a warmed heap, and no atom that's off it" {
+  set_time_limit(2m)
+  var world = World(1), landings = Set<dish.Site>()
+  for row in [14, 20, 26, 32] {
+    before = world.lattice
+    sweep(edit world, :carve, row)
+    for home in world.lattice.homes {
+      if not before.has_atom(home) { landings.add(home) }
+    }
+  }
+
+  for _ in 0..3 * steps_per_second { world.step(800, none, 250.0) }
+  while world.heat.coolest > heat.cold { world.step(heat.cold, none, 250.0) }
+  cooled = world.lattice
+  for row in 3..=31 by 4 { sweep(edit world, :build, row) }
+
+  bed_sites = dish.sites_where(site => landings.has(site) or dish.row(site) >= 76)
+  expect bed_sites.count(site => world.lattice.has_atom(site)) == 0
+  for atom, home in cooled.homes {
+    expect bed_sites.has(home) or world.lattice.homes[atom] == home
+  }
+}
