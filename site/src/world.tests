@@ -113,39 +113,84 @@ fn Job.stroke(self) -> Stroke {
   }
 }
 
-// This follows the atoms as a person would. Those that a specimen leaves on the floor are spare,
-// and so is every chip, until Build has drawn with it or over it.
-test "Build uses just the spare atoms, from the top down, whatever was cut or built before" (
+// The bed as README.md words it, followed from the atoms' moves alone. `heap` has the sites where
+// chips have landed, and `drawn` the atoms that Build has drawn with or over.
+type PlainBed { heap: Set<dish.Site> = Set(), drawn: Set<Int> = Set() }
+
+fn PlainBed.has(self, site: dish.Site) -> Bool { dish.row(site) >= 76 or @heap.has(site) }
+
+fn PlainBed.spare_atoms(self, lattice: Lattice) -> List<Int> {
+  List
+    .filled_by(4800, atom => atom)
+    .filter(atom => @has(lattice.homes[atom]) and not @drawn.has(atom))
+}
+
+fn moved_atoms(before: Lattice, after: Lattice) -> List<Int> {
+  List.filled_by(4800, atom => atom).filter(atom => after.homes[atom] != before.homes[atom])
+}
+
+fn PlainBed.follow(edit self, job: Job, before: Lattice, after: Lattice) {
+  path = sites_under(job.stroke())
+  if job.tool is :build | :scratch | :punch | :carve {
+    for site in path { @heap.swap_remove(site) }
+  }
+
+  moved = moved_atoms(before, after)
+  for atom in moved { @heap.swap_remove(before.homes[atom]) }
+  if job.tool == :build {
+    deepest = moved.map(atom => dish.row(before.homes[atom])).max() else 0
+    @heap.retain(site => dish.row(site) >= deepest)
+    for site in path {
+      if after.occupants[site] is some(atom) { @drawn.add(atom) }
+    }
+  } else {
+    for atom in moved {
+      @heap.add(after.homes[atom])
+      @drawn.swap_remove(atom)
+    }
+  }
+}
+
+// This cuts enough from any specimen to heap chips above the lowest 13 rows.
+const first_cuts: List<(Job, Bool)> = [
+  (Job { tool: :carve, from: (0, 58), to: (128, 58), is_wide: true }, false),
+  (Job { tool: :carve, from: (0, 46), to: (128, 46), is_wide: true }, false),
+]
+
+test "Build uses just the spare atoms, from the top down, whatever was cut, built or warmed before" (
   specimen: Specimen,
+  starts_heaped: Bool,
   jobs: List<(Job, Bool)>,
 ) {
   set_time_limit(2m)
-  var world = World(1)
+  var world = World(1), plain = PlainBed {}
   world.load(specimen)
-  on_floor = Set.of(clumps(world.lattice.homes.sorted().reversed())[0])
-  var is_spare = world.lattice.homes.map(home => on_floor.has(home))
 
-  for (drawn, builds) in jobs {
+  // The atoms that a specimen leaves on the floor are spare, and none of its own.
+  on_floor = clumps(world.lattice.homes.sorted().reversed())[0]
+  expect plain.spare_atoms(world.lattice).map(atom => world.lattice.homes[atom]).sorted()
+    == on_floor.sorted()
+
+  for (drawn, builds) in if starts_heaped { first_cuts + jobs } else { jobs } {
     job = if builds { Job { ..drawn, tool: :build } } else { drawn }
-    before = world.lattice.homes
+    if job.tool == :warm {
+      for _ in 0..5 { world.step(2400, none, 10.0) }
+    }
+
+    before = world.lattice
+    were_spare = Set.of(plain.spare_atoms(before))
     world.apply(job.tool, job.stroke())
-    moved = List
-      .filled_by(before.size, atom => atom)
-      .filter(atom => world.lattice.homes[atom] != before[atom])
-    if job.tool != :build {
-      for atom in moved { is_spare[atom] = true }
-      continue
-    }
+    plain.follow(job, before, world.lattice)
+    if job.tool != :build { continue }
 
-    expect moved.all(atom => is_spare[atom])
-    path = sites_under(job.stroke())
-    for site in path {
-      if world.lattice.occupants[site] is some(atom) { is_spare[atom] = false }
-    }
-
-    deepest = moved.map(atom => dish.row(before[atom])).max() else 0
-    for atom, home in world.lattice.homes { expect not is_spare[atom] or dish.row(home) >= deepest }
-    expect path.all(site => world.lattice.has_atom(site)) or not is_spare.has(true)
+    (moved, path) = (moved_atoms(before, world.lattice), Set.of(sites_under(job.stroke())))
+    expect moved.all(atom => were_spare.has(atom))
+    left = world.lattice.homes.filter(
+      home => before.occupants[home] is some(atom) and were_spare.has(atom) and not path.has(home)
+    )
+    deepest = moved.map(atom => dish.row(before.homes[atom])).max() else 0
+    expect left.all(home => dish.row(home) >= deepest)
+    expect path.all(site => world.lattice.has_atom(site)) or left.is_empty()
   }
 }
 
