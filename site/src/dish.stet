@@ -8,7 +8,7 @@ pub const rows = 90
 pub const columns = 257
 pub const site_count = rows * columns / 2
 
-// Spare atoms lie in a bed at the bottom, which starts as whatever is in this row or below it.
+// Spare atoms lie in a bed at the bottom, which always has this row and those below it.
 pub const bed_row = 76
 
 pub const east = 1
@@ -37,6 +37,9 @@ pub fn is_inside(site: Site) -> Bool {
 pub fn sites_where(passes: fn(Site) -> Bool) -> List<Site> {
   claim every site: Site { result.has(site) == (is_inside(site) and passes(site)) }
   claim result.all_distinct(site => site)
+  claim every later in 0..result.size {
+    every earlier in 0..later { result[earlier] < result[later] }
+  }
 
   var sites = List<Site>()
   for site in 0..site_count {

@@ -39,7 +39,7 @@ fn Rover.next_goal(edit self, lattice: Lattice) -> Vec2 {
   goal
 }
 
-// It leaves the bed alone, and doesn't pick the place where it already is.
+// It leaves the bed's lowest rows alone, and doesn't pick the place where it already is.
 fn Rover.may_visit(self, site: Site) -> Bool {
   dish.row(site) < dish.bed_row and (plane.center(site) - @at).length() > 8
 }

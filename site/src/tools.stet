@@ -42,7 +42,7 @@ pub spec fn Tool.may_move(
   match self {
     :warm => false
     :scratch | :punch | :carve | :pepper => stroke.covers(from) and not stroke.covers(to)
-    :build => bed.has(atom, from) and not stroke.covers(from) and stroke.covers(to)
+    :build => bed.is_spare(atom, from) and not stroke.covers(from) and stroke.covers(to)
   }
 }
 
@@ -62,7 +62,59 @@ pub spec fn is_kept_out_of_holes(before: Lattice, after: Lattice, stroke: Stroke
 // No gap is left under the stroke, unless the rest of the bed is empty.
 pub spec fn is_filled(lattice: Lattice, bed: Bed, stroke: Stroke) -> Bool {
   (every site: Site { not (stroke.covers(site) and lattice.is_vacant(site)) })
-    or every atom, home in lattice.homes { stroke.covers(home) or not bed.has(atom, home) }
+    or every atom, home in lattice.homes { stroke.covers(home) or not bed.is_spare(atom, home) }
+}
+
+spec fn is_emptied(before: Lattice, after: Lattice, site: Site) -> Bool {
+  before.has_atom(site) and not after.has_atom(site)
+}
+
+// No spare atom is left in a higher row than one that was taken.
+pub spec fn is_taken_from_top(before: Lattice, after: Lattice, bed: Bed, stroke: Stroke) -> Bool {
+  every atom, home in after.homes {
+    if bed.is_spare(atom, home) and not stroke.covers(home) {
+      every site: Site {
+        if is_emptied(before, after, site) { dish.row(site) <= dish.row(home) }
+      }
+    }
+  }
+}
+
+// Whether a stroke takes a site out of the heap.
+spec fn Tool.removes(self, stroke: Stroke, before: Lattice, after: Lattice, site: Site) -> Bool {
+  match self {
+    :warm => false
+    :scratch | :punch | :carve => stroke.covers(site)
+    :pepper => is_emptied(before, after, site)
+    :build => stroke.covers(site) or is_emptied(before, after, site) or any lower: Site {
+      dish.row(lower) > dish.row(site) and is_emptied(before, after, lower)
+    }
+  }
+}
+
+// A stroke has changed the bed just as README.md says. The lowest 13 rows start at row 76.
+pub spec fn Tool.has_updated(
+  self,
+  old_bed: Bed,
+  bed: Bed,
+  stroke: Stroke,
+  before: Lattice,
+  after: Lattice,
+) -> Bool {
+  (every site: Site {
+    bed.has(site)
+      == (dish.row(site) >= 76
+        or (self is not :build and after.has_atom(site) and not before.has_atom(site))
+        or (old_bed.has(site) and not @removes(stroke, before, after, site)))
+  })
+    and every atom, home in after.homes {
+      bed.is_drawn[atom]
+        == if self is :build {
+          old_bed.is_drawn[atom] or stroke.covers(home)
+        } else {
+          old_bed.is_drawn[atom] and home == before.homes[atom]
+        }
+    }
 }
 
 pub fn Tool.apply(self, edit lattice: Lattice, edit bed: Bed, stroke: Stroke, edit dice: Dice) {
@@ -73,27 +125,30 @@ pub fn Tool.apply(self, edit lattice: Lattice, edit bed: Bed, stroke: Stroke, ed
   claim if self is :scratch | :punch | :carve { is_cleared(lattice, stroke) }
   claim if self is not :build { is_kept_out_of_holes(old lattice, lattice, stroke) }
   claim if self is :build { is_filled(lattice, old bed, stroke) }
+  claim if self is :build { is_taken_from_top(old lattice, lattice, old bed, stroke) }
+  claim @has_updated(old bed, bed, stroke, old lattice, lattice)
 
-  // Every chip can be built with, and nothing that Build has drawn is left for it to take.
+  // Every chip can be built with, and nothing that Build has drawn is left for it to take. No other
+  // spare atom is left stranded as the bed shrinks, unless a cut had nowhere to put it.
   claim every atom, home in lattice.homes {
-    bed.has(atom, home)
+    bed.is_spare(atom, home)
       == if self is :build {
-        (old bed).has(atom, home) and not stroke.covers(home)
+        (old bed).is_spare(atom, home) and not stroke.covers(home)
       } else {
-        (old bed).has(atom, home) or home != (old lattice.homes)[atom]
+        home != (old lattice.homes)[atom]
+          or ((old bed).is_spare(atom, home)
+            and (dish.row(home) >= 76 or not @removes(stroke, old lattice, lattice, home)))
       }
   }
 
   match self {
     :warm => {}
-    :scratch | :punch | :carve => cut(edit lattice, edit bed, stroke, 1, edit dice)
-    :pepper => cut(edit lattice, edit bed, stroke, pepper_share, edit dice)
-    :build => {
-      build(edit lattice, bed, stroke)
-      for atom, home in lattice.homes {
-        if stroke.covers(home) { bed.remove(atom) }
-      }
+    :scratch | :punch | :carve => {
+      bed.shrink(site => stroke.covers(site))
+      cut(edit lattice, edit bed, stroke, 1, edit dice)
     }
+    :pepper => cut(edit lattice, edit bed, stroke, pepper_share, edit dice)
+    :build => build(edit lattice, edit bed, stroke)
   }
 }
 
@@ -104,9 +159,9 @@ fn cut(edit lattice: Lattice, edit bed: Bed, stroke: Stroke, share: F32, edit di
 
   claim if share == 1 { is_cleared(lattice, stroke) }
   claim is_kept_out_of_holes(old lattice, lattice, stroke)
-  claim every atom, home in lattice.homes {
-    bed.has(atom, home) == ((old bed).has(atom, home) or home != (old lattice.homes)[atom])
-  }
+
+  // As with Pepper, only the sites that this empties leave the heap.
+  claim Tool.pepper.has_updated(old bed, bed, stroke, old lattice, lattice)
 
   chips = lattice.homes.filter(home => stroke.covers(home) and dice.fraction() < share)
   if chips.is_empty() { return }
@@ -117,37 +172,60 @@ fn cut(edit lattice: Lattice, edit bed: Bed, stroke: Stroke, share: F32, edit di
   }
 
   carry(edit lattice, chips, landings)
+  bed.shrink(site => not lattice.has_atom(site) and chips.has(site))
 
   // The landings were all empty, so the atoms on them now are just the chips.
   prove every atom, home in lattice.homes {
     landings.has(home) == (home != (old lattice.homes)[atom])
   }
 
+  spec shrunk = bed
   for k, site in landings {
-    invariant every atom, home in lattice.homes {
-      bed.has(atom, home) == ((old bed).has(atom, home) or landings[..k].has(home))
+    invariant every other: Site {
+      bed.has(other)
+        == (shrunk.has(other) or (landings[..k].has(other) and lattice.has_atom(other)))
     }
 
-    if lattice.occupants[site] is some(chip) { bed.add(chip, site) }
+    invariant every atom, home in lattice.homes {
+      bed.is_drawn[atom] == (shrunk.is_drawn[atom] and not landings[..k].has(home))
+    }
+
+    if lattice.occupants[site] is some(chip) { bed.add_chip(chip, site) }
   }
 }
 
-fn build(edit lattice: Lattice, bed: Bed, stroke: Stroke) {
+fn build(edit lattice: Lattice, edit bed: Bed, stroke: Stroke) {
   claim every atom, home in old lattice.homes {
-    lattice.homes[atom] == home or Tool.build.may_move(stroke, bed, atom, home, lattice.homes[atom])
+    lattice.homes[atom] == home
+      or Tool.build.may_move(stroke, old bed, atom, home, lattice.homes[atom])
   }
 
-  claim is_filled(lattice, bed, stroke)
+  claim is_filled(lattice, old bed, stroke)
+  claim is_taken_from_top(old lattice, lattice, old bed, stroke)
+  claim Tool.build.has_updated(old bed, bed, stroke, old lattice, lattice)
+  claim every atom, home in lattice.homes {
+    bed.is_spare(atom, home) == ((old bed).is_spare(atom, home) and not stroke.covers(home))
+  }
 
   gaps = dish.sites_where(site => lattice.is_vacant(site) and stroke.covers(site))
-
-  // These are in reading order, so the bed is used from the top down.
-  spares = dish.sites_where(
-    site => lattice.occupants[site] is some(atom)
-      and bed.has(atom, site)
-      and not stroke.covers(site)
-  )
+  spares = bed.spares(lattice).filter(site => not stroke.covers(site))
   carry(edit lattice, spares, gaps)
+
+  taken = spares[..min(spares.size, gaps.size)]
+  deepest = taken.last().map(dish.row) else 0
+  bed.shrink(site => stroke.covers(site) or dish.row(site) < deepest or taken.has(site))
+  prove every site: Site { taken.has(site) == is_emptied(old lattice, lattice, site) }
+  prove every site in taken { dish.row(site) <= deepest }
+  prove every site in spares { taken.has(site) or dish.row(site) >= deepest }
+  spec shrunk = bed
+  for atom, home in lattice.homes {
+    invariant every site: Site { bed.has(site) == shrunk.has(site) }
+    invariant every other, place in lattice.homes {
+      bed.is_drawn[other] == (shrunk.is_drawn[other] or (other < atom and stroke.covers(place)))
+    }
+
+    if stroke.covers(home) { bed.set_drawn(atom) }
+  }
 }
 
 // The sites that a stroke's chips may take, in order. Those in sealed holes are the last resort.
@@ -201,6 +279,7 @@ fn carry(edit lattice: Lattice, sources: [Site], gaps: [Site]) {
   claim (every site in sources { not lattice.has_atom(site) })
     or every site in gaps { lattice.has_atom(site) }
 
+  claim every k, site in sources { lattice.has_atom(site) == (k >= gaps.size) }
   claim every k, site in gaps { lattice.has_atom(site) == (k < sources.size) }
 
   for k in 0..min(sources.size, gaps.size) {

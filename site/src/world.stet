@@ -1,6 +1,7 @@
 // The dish and all that acts on it. It lives on the CPU, and picture.stet draws it.
 import ./bed { Bed }
 import ./dice { Dice }
+import ./dish { Site }
 import ./heat { Flame, Heat }
 import ./history { History }
 import ./hop { Kelvin }
@@ -21,7 +22,7 @@ pub type World {
   pub readonly heat: Heat = Heat(),
   pub readonly first_bonds: Int = 0,
   pub readonly history: History = History(0),
-  bed: Bed = Bed(),
+  pub readonly bed: Bed = Bed(),
   steps: Int = 0,
   motion: Motion,
   dice: Dice,
@@ -44,6 +45,9 @@ pub fn World.new(seed: u32) -> World {
 }
 
 pub fn World.load(edit self, specimen: Specimen) {
+  claim every site: Site { @bed.has(site) == (dish.row(site) >= 76) }
+  claim not @bed.is_drawn.has(true)
+
   @specimen = specimen
   specimen.arrange(edit @lattice)
   trips.launch(edit @trips, @lattice)
@@ -62,6 +66,11 @@ pub fn World.apply(edit self, tool: Tool, stroke: Stroke) {
   claim if tool is :scratch | :punch | :carve { tools.is_cleared(@lattice, stroke) }
   claim if tool is not :build { tools.is_kept_out_of_holes(old @lattice, @lattice, stroke) }
   claim if tool is :build { tools.is_filled(@lattice, old @bed, stroke) }
+  claim if tool is :build {
+    tools.is_taken_from_top(old @lattice, @lattice, old @bed, stroke)
+  }
+
+  claim tool.has_updated(old @bed, @bed, stroke, old @lattice, @lattice)
 
   tool.apply(edit @lattice, edit @bed, stroke, edit @dice)
   trips.launch(edit @trips, @lattice)
@@ -85,6 +94,7 @@ pub fn World.step(edit self, oven: Kelvin, flame: Flame?, tries: F64) {
 
   claim last Heat.step(warmed) returned _ and identical(@heat, warmed)
   claim never uses Lattice.move except [Motion.step]
+  claim identical(@bed, old @bed)
 
   @heat.step(oven, flame)
   _ = @motion.step(edit @lattice, @heat.kelvins, tries)

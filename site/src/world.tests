@@ -119,10 +119,9 @@ type PlainBed { heap: Set<dish.Site> = Set(), drawn: Set<Int> = Set() }
 
 fn PlainBed.has(self, site: dish.Site) -> Bool { dish.row(site) >= 76 or @heap.has(site) }
 
-fn PlainBed.spare_atoms(self, lattice: Lattice) -> List<Int> {
-  List
-    .filled_by(4800, atom => atom)
-    .filter(atom => @has(lattice.homes[atom]) and not @drawn.has(atom))
+fn PlainBed.spares(self, lattice: Lattice) -> List<dish.Site> {
+  drawn_homes = Set.of(@drawn.map(atom => lattice.homes[atom]))
+  lattice.homes.filter(home => @has(home) and not drawn_homes.has(home)).sorted()
 }
 
 fn moved_atoms(before: Lattice, after: Lattice) -> List<Int> {
@@ -168,8 +167,7 @@ test "Build uses just the spare atoms, from the top down, whatever was cut, buil
 
   // The atoms that a specimen leaves on the floor are spare, and none of its own.
   on_floor = clumps(world.lattice.homes.sorted().reversed())[0]
-  expect plain.spare_atoms(world.lattice).map(atom => world.lattice.homes[atom]).sorted()
-    == on_floor.sorted()
+  expect plain.spares(world.lattice) == on_floor.sorted()
 
   for (drawn, builds) in if starts_heaped { first_cuts + jobs } else { jobs } {
     job = if builds { Job { ..drawn, tool: :build } } else { drawn }
@@ -178,16 +176,16 @@ test "Build uses just the spare atoms, from the top down, whatever was cut, buil
     }
 
     before = world.lattice
-    were_spare = Set.of(plain.spare_atoms(before))
+    were_spare = Set.of(plain.spares(before))
     world.apply(job.tool, job.stroke())
     plain.follow(job, before, world.lattice)
+    expect dish.sites_where(site => world.bed.has(site) != plain.has(site)) == []
+    expect world.bed.spares(world.lattice) == plain.spares(world.lattice)
     if job.tool != :build { continue }
 
     (moved, path) = (moved_atoms(before, world.lattice), Set.of(sites_under(job.stroke())))
-    expect moved.all(atom => were_spare.has(atom))
-    left = world.lattice.homes.filter(
-      home => before.occupants[home] is some(atom) and were_spare.has(atom) and not path.has(home)
-    )
+    expect moved.all(atom => were_spare.has(before.homes[atom]))
+    left = world.lattice.homes.filter(home => were_spare.has(home) and not path.has(home))
     deepest = moved.map(atom => dish.row(before.homes[atom])).max() else 0
     expect left.all(home => dish.row(home) >= deepest)
     expect path.all(site => world.lattice.has_atom(site)) or left.is_empty()
@@ -269,9 +267,13 @@ test "Build takes the whole of a warmed heap, and no atom that's off it" {
   for _ in 0..3 * steps_per_second { world.step(800, none, 250.0) }
   while world.heat.coolest > heat.cold { world.step(heat.cold, none, 250.0) }
   cooled = world.lattice
+  bed_sites = dish.sites_where(site => landings.has(site) or dish.row(site) >= 76)
+  expect dish.sites_where(site => world.bed.has(site)) == bed_sites
+  expect dish.row(bed_sites[0]) < 72
+
   for row in 3..=31 by 4 { sweep(edit world, :build, row) }
 
-  bed_sites = dish.sites_where(site => landings.has(site) or dish.row(site) >= 76)
+  expect dish.sites_where(site => world.bed.has(site) != (dish.row(site) >= 76)) == []
   expect bed_sites.count(site => world.lattice.has_atom(site)) == 0
   for atom, home in cooled.homes {
     expect bed_sites.has(home) or world.lattice.homes[atom] == home
