@@ -173,6 +173,63 @@ test "scratching, punching and building change the picture where the pointer wen
   expect seen_at(tab, 30.5, 5) == "mint" and seen_at(tab, 50.5, 5) == "empty"
 }
 
+// Drags along a row from one side of the dish to the other, in steps of two atoms.
+fn sweep(tab: BrowserTab, row: Int) {
+  point_at(tab, 2.0, row)
+  tab.pointer_down()
+  for x in 4..=126 by 2 { point_at(tab, F64(x), row) }
+  tab.pointer_up()
+}
+
+fn spare(tab: BrowserTab) -> Text { tab.texts(css("#spare")).join("") }
+
+test "Build shows how many atoms are spare, and says when the bed is empty" {
+  set_time_limit(6m)
+  tab = open_page()
+  expect spare(tab) == ""
+  tab.click("Build")
+  expect spare(tab) == "577 spare atoms."
+  sweep(tab, 3)
+  expect spare(tab) == "197 spare atoms."
+  sweep(tab, 7)
+  expect spare(tab) == "The bed is empty."
+
+  tab.press("r")
+  expect spare(tab) == "577 spare atoms."
+}
+
+test "the count of spare atoms follows chips and hops" {
+  set_time_limit(6m)
+  tab = open_page_with(:punch)
+  tab.type("Tool size", "90")
+  drag(tab, 72.0, 72.0, 42)
+  tab.click("Build")
+
+  // There are 73 sites within 4.5 atoms of a site.
+  punched = spare(tab)
+  expect punched == "{577 + 73} spare atoms."
+
+  // Atoms boil off the bed, and others rain onto it.
+  tab.type("Oven", "2400")
+  run_for(tab, 500ms)
+  expect spare(tab) != punched
+}
+
+test "the count of spare atoms never resizes the dish, even in the narrowest column" {
+  set_time_limit(6m)
+  tab = open_page()
+  tab.resize(761, 600)
+  wait(50ms)
+  height = tab.bounding_box(css("canvas")).height
+  tab.click("Carve")
+  drag(tab, 2.0, 126.0, 20)
+  tab.click("Build")
+  expect spare(tab).starts_with("1,") and tab.bounding_box(css("canvas")).height == height
+
+  for row in [3, 7, 11, 19] { drag(tab, 2.0, 126.0, row) }
+  expect spare(tab) == "The bed is empty." and tab.bounding_box(css("canvas")).height == height
+}
+
 test "a ring shows the tool's reach, and chips are seen to fall to the bed" {
   set_time_limit(6m)
   tab = open_page()

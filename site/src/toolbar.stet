@@ -13,8 +13,23 @@ pub view Toolbar() {
         </button>
       }
     </div>
-    <p id="tool-hint">{bench.tool.hint}</p>
+    <p id="tool-hint">
+      if bench.tool == :build { <BuildHint/> } else { {bench.tool.hint} }
+    </p>
   </div>
+}
+
+// Both wordings are short, since a second line would resize the dish in the middle of a drag.
+view BuildHint() {
+  live count = bench.state.bed.spares(bench.state.lattice).size
+
+  if @count == 0 {
+    <strong id="spare">"The bed is empty."</strong>
+    " Carve some more atoms to draw with."
+  } else {
+    "{Tool.build.hint} "
+    <strong id="spare">"{@count.with_noun("spare atom", "spare atoms")}."</strong>
+  }
 }
 
 view ToolIcon(tool: Tool) {

@@ -18,7 +18,7 @@ pub table Tool | title: Str | timing: Timing | radius: F32 | hint: Str {
   punch        | "Punch"    | :press         | 5.0         | "Click to punch out a hole."
   carve        | "Carve"    | :drag          | 2.8         | "Drag to carve the crystal into any shape."
   pepper       | "Pepper"   | :hold          | 9.0         | "Hold to knock out single atoms, and leave scattered gaps."
-  build        | "Build"    | :drag          | 1.5         | "Drag to draw with atoms from the bed. If it runs out, carve some more."
+  build        | "Build"    | :drag          | 1.5         | "Drag to draw with atoms from the bed."
 }
 
 pub data Stroke { from: Vec2, to: Vec2, radius: F32 }

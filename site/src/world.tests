@@ -234,6 +234,16 @@ test "a groove inside the bed doesn't fill in behind the tool" {
   expect groove.count(site => world.lattice.is_vacant(site)) == 121
 }
 
+test "Build draws just as many atoms as were spare" {
+  var world = World(1)
+  for (row, spare, drawn) in [(3, 577, 380), (7, 197, 197), (10, 0, 0)] {
+    before = world.lattice
+    expect world.bed.spares(before).size == spare
+    sweep(edit world, :build, row)
+    expect moved_atoms(before, world.lattice).size == drawn
+  }
+}
+
 test "a punch still clears its path when every empty site is sealed in" {
   var world = World(1)
   (top, floor) = (plane.row_height, 88 * plane.row_height)
