@@ -30,7 +30,7 @@ canvas:focus-visible + #keys-hint { display: block; }
 
 .toolbar { display: grid; justify-items: center; gap: 0.4rem; padding: 0 1rem 0.75rem; }
 .toolbar p { margin: 0; color: var(--faint); text-align: center; }
-#spare { font-weight: 600; font-variant-numeric: tabular-nums; color: #e6ebf7; }
+#spare { white-space: nowrap; font-weight: 600; font-variant-numeric: tabular-nums; color: #e6ebf7; }
 .choices { display: flex; flex-wrap: wrap; justify-content: center; gap: 0.25rem; }
 .choices [aria-pressed=true] { color: #07090f; background: #5ff0d2; }
 

@@ -230,6 +230,53 @@ test "the count of spare atoms never resizes the dish, even in the narrowest col
   expect spare(tab) == "The bed is empty." and tab.bounding_box(css("canvas")).height == height
 }
 
+// Whether the bed's sandy line is drawn within two pixels above or below a pixel. The floor, the
+// bulk and a flat face are all bluer than they are red.
+fn has_line(tab: BrowserTab, pixel: (F64, F64)) -> Bool {
+  [-2.0, -1.0, 0.0, 1.0, 2.0].any(down => {
+    color = tab.color_at(css("canvas"), pixel.0, pixel.1 + down)
+    color.r > 80 and color.r > color.b
+  })
+}
+
+test "the bed's mark takes in a heap that meets the crystal, until Build has used it" {
+  set_time_limit(6m)
+  tab = open_page_with(:carve)
+  (under_slab, over_lowest_rows) = (pixel_of(tab, 40.25, 65.5), pixel_of(tab, 40.25, 75.5))
+  tab.type("Tool size", "200")
+  for row in [18, 30, 42] { drag(tab, 90.0, 2.0, row) }
+  tab.click("Build")
+  run_for(tab, 1s)
+  look(tab)
+  expect has_line(tab, under_slab) and not has_line(tab, over_lowest_rows)
+  expect seen_at(tab, 40.5, 65) == "indigo" and seen_at(tab, 40.0, 66) == "indigo"
+
+  tab.set_gpu_drawing(false)
+  for row in [4, 10, 16, 22, 28] { drag(tab, 2.0, 126.0, row) }
+  expect spare(tab) == "The bed is empty."
+  run_for(tab, 1s)
+  look(tab)
+  expect has_line(tab, over_lowest_rows) and not has_line(tab, under_slab)
+  expect color_of(tab, 40.0, 80).r > color_of(tab, 40.0, 72).r + 8
+}
+
+test "the bed's mark is still a hairline at the closest zoom" {
+  set_time_limit(6m)
+  tab = open_page()
+  for _ in 0..3 { tab.click("Zoom in") }
+  expect tab.is_disabled("Zoom in")
+  for _ in 0..26 { tab.press_in(css("canvas"), "shift+down") }
+  look(tab)
+
+  // The view has moved down by 26 steps of 50 pixels.
+  (x, y) = pixel_of(tab, 64.25, 75.5, zoom: 8.0)
+  line = y - 1300.0
+  expect has_line(tab, (x, line))
+  expect not has_line(tab, (x, line - 6.0)) and not has_line(tab, (x, line + 6.0))
+  expect tab.color_at(css("canvas"), x, line + 20.0).r
+    > tab.color_at(css("canvas"), x, line - 20.0).r + 8
+}
+
 test "a ring shows the tool's reach, and chips are seen to fall to the bed" {
   set_time_limit(6m)
   tab = open_page()
@@ -760,6 +807,12 @@ test "the help gives the odds at the flame's temperature" {
   expect tab.texts(css(".odds dd")) == ["1 in 1.6", "1 in 12", "1 in 90", "1 in 665"]
   tab.click("Close")
   expect tab.count(css(".odds")) == 0
+}
+
+test "the help explains the bed's mark" {
+  tab = open_tab("/")
+  tab.click("How it works")
+  expect tab.has_text(css(".help"), "sandy line is the bed")
 }
 
 test "the help's odds are rounded to the nearest" {

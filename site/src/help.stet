@@ -39,6 +39,9 @@ pub view Help() {
         "breaks a wire. Flat faces grow best near 550\u{a0}K, edges get rough by 1,000\u{a0}K, and above about "
         "2,100\u{a0}K the crystal boils away. Boil it in the oven, then cool it quickly or slowly, and compare."
       </p>
+      <p>
+        "The tinted floor under a thin, sandy line is the bed, where chips land and Build finds its spare atoms."
+      </p>
       <h3>"Keys"</h3>
       <shortcuts.Sheet commands={commands.all}/>
       <p>

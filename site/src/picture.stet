@@ -5,6 +5,7 @@ import graphics { Frame, RenderPass, Texture }
 import shading { Camera2d }
 import ./balls { Ball }
 import ./floor
+import ./mark { Edge, Tile }
 import ./ring { Ring }
 import ./sticks { Stick }
 import ./world { World }
@@ -23,20 +24,41 @@ pub fn draw(
   haze = shading.smoothstep(-10, 80, camera.size.y)
   atoms = balls.of(world, shows_bonds)
   glows = floor.glow_map(world.heat)
+  (tiles, edges) = mark.of(world.bed)
   halos = draw_halos(edit frame, gpu.Buffer.of(atoms.filter(ball => ball.shine > 0)), camera)
 
   frame.render_to_screen(floor.table_color, (edit pass) => {
     pass.camera = camera
     pass.fill(pixel => floor.color_at(pixel.position_2d(), glows, blur, shows_bonds))
+    draw_tiles(edit pass, tiles)
     if shows_bonds {
       draw_sticks(edit pass, sticks.of(world.lattice, atoms), blur)
     }
 
     draw_balls(edit pass, atoms.filter(ball => not ball.is_flying), blur)
+    draw_edges(edit pass, edges, blur)
     draw_balls(edit pass, atoms.filter(ball => ball.is_flying), blur)
     pass.fill_with_alpha(:add, pixel => pixel.sample(halos, pixel.uv).rgb().with_alpha(haze))
     if ring is some(reach) { draw_ring(edit pass, reach, blur) }
   })
+}
+
+fn draw_tiles(edit pass: RenderPass, tiles: [Tile]) {
+  pass.draw_quads(
+    gpu.Buffer.of(tiles),
+    :add,
+    tile => tile.quad(),
+    (pixel, tile) => tile.color_at(pixel.position_2d()),
+  )
+}
+
+fn draw_edges(edit pass: RenderPass, edges: [Edge], blur: F32) {
+  pass.draw_quads(
+    gpu.Buffer.of(edges),
+    :alpha,
+    edge => edge.quad(blur),
+    (pixel, edge) => edge.color_at(pixel.position_2d(), blur),
+  )
 }
 
 fn draw_sticks(edit pass: RenderPass, bonds: [Stick], blur: F32) {
