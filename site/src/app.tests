@@ -791,6 +791,25 @@ test "a page that's left alone tours the specimens, but one that's been touched 
   expect tab.texts(chosen) == ["Scratches"]
 }
 
+test "the wheel over the dish ends the tour, and the flame goes on roaming" {
+  set_time_limit(6m)
+  tab = open_tab("/")
+  wait(40s)
+  turn_wheel(tab, -300.0)
+  wait(2m)
+  expect tab.texts(css("header [aria-pressed=true]")) == ["Scratches"]
+  expect tab.is_checked("Let the flame roam")
+}
+
+test "the wheel over the readings doesn't end the tour" {
+  set_time_limit(6m)
+  tab = open_tab("/")
+  wait(40s)
+  tab.scroll_by(css("aside"), 0.0, 300.0)
+  wait(6s)
+  expect tab.texts(css("header [aria-pressed=true]")) == ["Gaps"]
+}
+
 test "the legend has the colors that the atoms are drawn in" {
   tab = open_tab("/")
   expect tab.attribute(css("[aria-label='6 neighbors'] circle"), "fill") == "rgb(48 63 125)"
