@@ -8,10 +8,14 @@ import ./settings { Settings }
 import ./specimens { Specimen }
 import ./stage { Stage }
 import ./toolbar { Toolbar }
+import ./viewport { Viewport }
 import ./world { World }
 
 // Whatever any handler or task does, only a hop, a tool or a new specimen moves an atom.
 claim never uses Lattice.move except [World.step, World.apply, World.load]
+
+// However someone zooms or moves the view, the tour won't take away what they're looking at.
+claim before Viewport.follow { bench.end_tour called }
 
 view Page() {
   <div class="page dark" on.pointerdown={bench.end_tour()} on.keydown={commands.press(event)}>
