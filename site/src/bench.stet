@@ -34,7 +34,7 @@ pub fn choose(specimen: Specimen) {
 }
 
 // A page that's only being watched shows each specimen in turn. That ends for good at the first
-// touch or key, so nobody's carving is swept away.
+// touch, key or move of the view, so nothing that someone's carving or watching is swept away.
 task tour {
   run while @is_touring
 

@@ -70,14 +70,24 @@ fn obey(intent: Intent?, event: PointerEvent) {
     :release => bench.release()
     :leave => bench.leave()
     :interrupt => bench.interrupt(event.time_stamp)
-    :pan(motion) => @shown.follow(motion)
+    :pan(motion) => move_view(motion)
   }
+}
+
+fn move_view(motion: gestures.Motion) {
+  bench.end_tour()
+  @shown.follow(motion)
+}
+
+fn zoom_by(scale: F64) {
+  bench.end_tour()
+  @shown.zoom_by(scale)
 }
 
 fn turn_wheel(event: PointerEvent) {
   claim never uses Lattice.move
 
-  @shown.follow(gestures.wheel(event, always_zooms: true))
+  move_view(gestures.wheel(event, always_zooms: true))
 }
 
 // The keyboard is one more pointer, with an id that no browser gives. It takes over the ring where
@@ -105,12 +115,7 @@ fn press_key(event: KeyEvent) {
     event.prevent_default()
     if event.shift {
       lift_space()
-      @shown.follow(gestures.Motion {
-        x: 0.0,
-        y: 0.0,
-        dx: -across * view_step,
-        dy: -down * view_step,
-      })
+      move_view(gestures.Motion { x: 0.0, y: 0.0, dx: -across * view_step, dy: -down * view_step })
 
       move_ring(0.0, 0.0)
     } else {
@@ -173,7 +178,7 @@ pub view Stage() {
       <buttons.Buttons
         can_zoom_in={@scale < viewport.most_zoom}
         can_zoom_out={@scale > 1.0}
-        on.zoom={@shown.zoom_by(value)}
+        on.zoom={zoom_by(value)}
       />
     </div>
     if @has_gpu == false { <p role="alert">"This page needs WebGPU."</p> }
