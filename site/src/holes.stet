@@ -34,14 +34,11 @@ pub fn sealed_sites(lattice: Lattice) -> List<Bool> {
   )
   prove every site: Site {
     if is_sealed(lattice, site) { is_airless[site] }
-  } by {
-    sealed_sites_are_inland(lattice, site)
   }
 
   while front.pop() is some(site) {
     invariant is_spreading(lattice, is_airless, front)
 
-    spec rest = front
     for direction in 0..6 {
       invariant is_spreading(lattice, is_airless, front + [site])
       invariant every done in 0..direction { not is_airless[dish.neighbor(site, done)] }

@@ -214,16 +214,12 @@ fn build(edit lattice: Lattice, edit bed: Bed, stroke: Stroke) {
   taken = spares[..min(spares.size, gaps.size)]
   deepest = taken.last().map(dish.row) else 0
   bed.shrink(site => stroke.covers(site) or dish.row(site) < deepest or taken.has(site))
+
+  // The spares are in order, so the rows that were given up have none left outside the stroke.
   prove every site: Site { taken.has(site) == is_emptied(old lattice, lattice, site) }
   prove every site in taken { dish.row(site) <= deepest }
   prove every site in spares { taken.has(site) or dish.row(site) >= deepest }
-  spec shrunk = bed
   for atom, home in lattice.homes {
-    invariant every site: Site { bed.has(site) == shrunk.has(site) }
-    invariant every other, place in lattice.homes {
-      bed.is_drawn[other] == (shrunk.is_drawn[other] or (other < atom and stroke.covers(place)))
-    }
-
     if stroke.covers(home) { bed.set_drawn(atom) }
   }
 }

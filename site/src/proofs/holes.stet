@@ -17,31 +17,16 @@ spec fn is_spreading(lattice: Lattice, is_airless: [Bool], front: [Site]) -> Boo
     }
 }
 
-proof fn sealed_sites_are_inland(lattice: Lattice, site: Site) {
-  require is_sealed(lattice, site)
-  claim lattice.is_vacant(site) and not dish.is_beside_rim(site)
-}
-
 // A sealed hole would take in any empty site beside it.
 proof fn air_spreads(lattice: Lattice, site: Site, direction: Direction) {
   require lattice.is_vacant(site) and not is_sealed(lattice, site)
 
   spec next = dish.neighbor(site, direction)
   claim not is_sealed(lattice, next)
-
-  prove if dish.is_inside(next) { dish.neighbor(next, (direction + 3) % 6) == site }
 }
 
 proof fn what_is_left_is_walled_in(lattice: Lattice, is_airless: List<Bool>) {
   require is_spreading(lattice, is_airless, [])
   claim is_walled_in(lattice, is_airless)
   claim every site: Site { is_airless[site] == is_sealed(lattice, site) }
-
-  prove every site: Site {
-    every direction in 0..6 {
-      if is_airless[site] {
-        dish.neighbor(dish.neighbor(site, direction), (direction + 3) % 6) == site
-      }
-    }
-  }
 }
