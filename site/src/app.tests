@@ -146,6 +146,27 @@ test "the figures match the lattice, and follow it as the flame heals a scratch"
   expect tab.attribute(css(".chart polyline"), "points") != flat_chart
 }
 
+// Bonds, Holes and Pieces.
+fn figures_on(tab: BrowserTab) -> (Int, Int, Int) {
+  (figure(tab, "bonds"), figure(tab, "holes"), figure(tab, "pieces"))
+}
+
+test "Holes and Pieces are shown beside Bonds, for each specimen" {
+  tab = open_tab("/")
+  expect tab.texts(css(".figures dt")) == ["Bonds", "Holes", "Pieces", "Change", "Atoms"]
+  for (title, expected) in [
+    ("Scratches", (13_569, 3, 2)),
+    ("Gaps", (12_007, 430, 2)),
+    ("Wires", (12_557, 6, 2)),
+    ("Grains", (13_321, 32, 2)),
+    ("Shapes", (13_348, 1, 9)),
+    ("Mist", (7_663, 17, 642)),
+  ] {
+    tab.click(title)
+    expect figures_on(tab) == expected
+  }
+}
+
 fn drag(tab: BrowserTab, from_x: F64, to_x: F64, row: Int) {
   point_at(tab, from_x, row)
   tab.pointer_down()
@@ -532,7 +553,7 @@ test "a pinch ends the tour and the flame's roaming" {
   expect tab.texts(css("header [aria-pressed=true]")) == ["Scratches"]
 }
 
-// Bonds, Change, Atoms and the legend's counts.
+// The five figures, and the legend's counts.
 fn readings(tab: BrowserTab) -> List<Text> { tab.texts(css(".figures dd, .legend .count")) }
 
 // A pixel over the upper part of the slab. With its scratches, every tool has work to do there.

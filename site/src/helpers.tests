@@ -1,4 +1,5 @@
 import ./dish
+import ./figures { Figures }
 import ./lattice { Lattice }
 
 // Counts bonds from the atoms' coordinates alone, with none of the lattice's own steps.
@@ -37,4 +38,18 @@ pub fn clumps(sites: [dish.Site]) -> List<List<dish.Site>> {
   }
 
   found
+}
+
+// The figures as README.md words them, with none of the program's own searches.
+pub fn recount(lattice: Lattice) -> Figures {
+  gaps = clumps(dish.sites_where(site => lattice.is_vacant(site)))
+  Figures {
+    bonds: recount_bonds(lattice),
+    holes: gaps.count(gap => not gap.any(touches_rim)),
+    pieces: clumps(lattice.homes).size,
+  }
+}
+
+fn touches_rim(site: dish.Site) -> Bool {
+  [0, 1, 2, 3, 4, 5].any(direction => not dish.is_inside(dish.neighbor(site, direction)))
 }

@@ -1,18 +1,21 @@
 // The figures beside the dish. They're worked out from the lattice, and not kept apart from it.
 import ./bench
 import ./census
+import ./figures
 import ./history
 import ./lattice
 import ./palette
 
 pub view Readings() {
   live counts = census.of(bench.state.lattice)
-  live bonds = bench.state.lattice.bonds
-  live gained = @bonds - bench.state.first_bonds
+  live now = figures.of(bench.state.lattice)
+  live gained = @now.bonds - bench.state.first_bonds
 
   <section aria-label="Readings">
     <dl class="figures">
-      <div><dt>"Bonds"</dt><dd id="bonds">{@bonds.with_commas()}</dd></div>
+      <div><dt>"Bonds"</dt><dd id="bonds">{@now.bonds.with_commas()}</dd></div>
+      <div><dt>"Holes"</dt><dd id="holes">{@now.holes.with_commas()}</dd></div>
+      <div><dt>"Pieces"</dt><dd id="pieces">{@now.pieces.with_commas()}</dd></div>
       <div><dt>"Change"</dt><dd id="change" class.lost={@gained < 0}>{signed(@gained)}</dd></div>
       <div><dt>"Atoms"</dt><dd id="atoms">{@counts.sum().with_commas()}</dd></div>
     </dl>
