@@ -42,7 +42,11 @@ aside section { display: grid; gap: 0.5rem; }
 #change { color: #5ff0d2; }
 #change.lost { color: #ff7a45; }
 
-.chart { width: 100%; height: 4rem; border: 1px solid var(--line); border-radius: var(--radius); background: #0b0f1b; }
+.chart { display: grid; grid-template-columns: minmax(0, 1fr) 4.5rem; align-content: space-between; column-gap: 0.5rem; }
+.chart svg { grid-row: span 2; width: 100%; height: 2.75rem; border: 1px solid var(--line); border-radius: var(--radius); background: #0b0f1b; }
+.chart small { display: flex; justify-content: space-between; font-size: 0.75rem; line-height: 1.2; color: var(--faint); }
+.chart small:last-child { align-self: end; }
+.chart span { color: #e6ebf7; }
 .chart polyline { fill: none; stroke: #5ff0d2; stroke-width: 1.5; stroke-linejoin: round; vector-effect: non-scaling-stroke; }
 
 .legend { display: grid; gap: 0.2rem; margin: 0; padding: 0; list-style: none; }

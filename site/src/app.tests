@@ -146,6 +146,17 @@ test "the figures match the lattice, and follow it as the flame heals a scratch"
   expect tab.attribute(css(".chart polyline"), "points") != flat_chart
 }
 
+test "the chart has a title, and labels its highest and lowest counts" {
+  set_time_limit(6m)
+  tab = open_page_with(:punch)
+  expect tab.is_visible("Bonds over the last minute")
+  expect tab.texts(css(".chart small")) == ["high 13,569", "low 13,569"]
+
+  drag(tab, 72.0, 72.0, 42)
+  wait(300ms)
+  expect tab.texts(css(".chart small")) == ["high 13,569", "low 13,533"]
+}
+
 // Bonds, Holes and Pieces.
 fn figures_on(tab: BrowserTab) -> (Int, Int, Int) {
   (figure(tab, "bonds"), figure(tab, "holes"), figure(tab, "pieces"))

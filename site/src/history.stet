@@ -14,9 +14,13 @@ pub fn History.add(edit self, count: Int) {
   @counts.push(count)
 }
 
+pub fn History.lowest(self) -> Int { @counts.min() else 0 }
+
+pub fn History.highest(self) -> Int { @counts.max() else 0 }
+
 // The points of an SVG line, in a box that's `length` wide and 100 high.
 pub fn History.points(self) -> Text {
-  (low, high) = (@counts.min() else 0, @counts.max() else 0)
+  (low, high) = (@lowest(), @highest())
   span = max(high - low, least_span)
   var points = List<Text>()
   for x, count in @counts {
@@ -34,4 +38,13 @@ test "the newest count is on the right, and more bonds are higher up" {
   history.add(1200)
   expect history.points().starts_with("0,95 1,95")
   expect history.points().ends_with("237,95 238,50 239,5")
+}
+
+test "the highest and lowest counts are those that are still on the chart" {
+  var history = History(1000)
+  for count in [1200, 900, 1100] { history.add(count) }
+  expect (history.lowest(), history.highest()) == (900, 1200)
+
+  for _ in 0..length - 2 { history.add(1000) }
+  expect (history.lowest(), history.highest()) == (900, 1100)
 }

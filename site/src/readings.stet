@@ -19,15 +19,7 @@ pub view Readings() {
       <div><dt>"Change"</dt><dd id="change" class.lost={@gained < 0}>{signed(@gained)}</dd></div>
       <div><dt>"Atoms"</dt><dd id="atoms">{@counts.sum().with_commas()}</dd></div>
     </dl>
-    <svg
-      class="chart"
-      viewBox="0 0 {history.length} 100"
-      preserveAspectRatio="none"
-      role="img"
-      aria-label="Bonds over the last minute"
-    >
-      <polyline points={bench.state.history.points()}/>
-    </svg>
+    <Chart/>
   </section>
   <section>
     <h2>"Atoms by neighbors"</h2>
@@ -37,6 +29,22 @@ pub view Readings() {
       }
     </ul>
   </section>
+}
+
+view Chart() {
+  <h2 id="chart-title">"Bonds over the last minute"</h2>
+  <div class="chart">
+    <svg
+      viewBox="0 0 {history.length} 100"
+      preserveAspectRatio="none"
+      role="img"
+      aria-labelledby="chart-title"
+    >
+      <polyline points={bench.state.history.points()}/>
+    </svg>
+    <small>"high " <span>{bench.state.history.highest().with_commas()}</span></small>
+    <small>"low " <span>{bench.state.history.lowest().with_commas()}</span></small>
+  </div>
 }
 
 const places = [
