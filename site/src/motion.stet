@@ -7,13 +7,16 @@ import ./hop { Kelvin }
 import ./lattice { Atom, Lattice, atom_count }
 
 // If a step would take more turns than this, it ends early, which slows every atom alike.
-const most_turns = 90_000
+pub const most_turns = 90_000
 
 // `time_left` is measured in tries for each atom. It dips below zero when a step overruns, and the
 // next step makes that up.
 pub type Motion { dice: Dice, time_left: F64 = 0.0 }
 
 pub fn Motion.new(seed: u32) -> Motion { Motion { dice: Dice(seed) } }
+
+// What a step came to. `ticks_left` is the time that it didn't get to, if it ran out of turns.
+pub data Played { hops: Int, turns: Int, ticks_left: F64 }
 
 // Whether a move is to an empty site that touches the atom's own, with both sites above 30 K.
 pub spec fn is_hop(lattice: Lattice, heat: [Kelvin], atom: Atom, to: Site) -> Bool {
@@ -32,8 +35,14 @@ pub spec fn is_as_left(lattice: Lattice, first: Lattice) -> Bool {
   }
 }
 
-// Lets each atom try `tries` times, on average, and returns how many hops were made.
-pub fn Motion.step(edit self, edit lattice: Lattice, heat: [Kelvin], tries: F64) -> Int {
+// Lets each atom try `tries` times, on average, unless that takes more than `allowed` turns.
+pub fn Motion.step(
+  edit self,
+  edit lattice: Lattice,
+  heat: [Kelvin],
+  tries: F64,
+  allowed: Int = most_turns,
+) -> Played {
   require heat.size == dish.site_count
   claim every atom, home in old lattice.homes {
     if heat[home] <= hop.frozen { lattice.homes[atom] == home }
@@ -41,7 +50,7 @@ pub fn Motion.step(edit self, edit lattice: Lattice, heat: [Kelvin], tries: F64)
 
   // The lattice changes by the hops that are counted, and in no other way.
   claim is_as_left(lattice, old lattice)
-  claim result == Lattice.move.calls.size
+  claim result.hops == Lattice.move.calls.size
   claim before Lattice.move(now, atom, to) {
     is_as_left(now, old lattice) and is_hop(now, heat, atom, to)
   }
@@ -52,15 +61,16 @@ pub fn Motion.step(edit self, edit lattice: Lattice, heat: [Kelvin], tries: F64)
     felt == heat and last Dice.roll returned rolled
   }
 
-  var restless = Restless.of(lattice, heat), hops = 0
+  var restless = Restless.of(lattice, heat), hops = 0, turns = 0
   @time_left += tries
-  for _ in 0..most_turns {
+  for _ in 0..allowed {
     invariant is_as_left(lattice, old lattice)
 
     // Every turn is drawn from among all the atoms that could use it.
     invariant restless.is_complete(lattice, heat)
 
     if @time_left <= 0.0 or restless.atoms.is_empty() { break }
+    turns += 1
     @time_left -= 1.0 / F64(restless.atoms.size)
     pick = @dice.below(u16(restless.atoms.size * 6))
     (atom, direction) = (restless.atoms[pick / 6], pick % 6)
@@ -80,8 +90,10 @@ pub fn Motion.step(edit self, edit lattice: Lattice, heat: [Kelvin], tries: F64)
     }
   }
 
+  // When no atom can hop, the time passes with no need for turns.
+  ticks_left = if restless.atoms.is_empty() { 0.0 } else { max(@time_left, 0.0) }
   @time_left = min(@time_left, 0.0)
-  hops
+  Played { hops, turns, ticks_left }
 }
 
 // A list with every atom that could hop, once each. It may have some that have since been buried.

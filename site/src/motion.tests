@@ -29,7 +29,7 @@ test "skipping the hopeless turns makes as many hops and bonds as playing them a
   var quick = with_vapor(), plain = with_vapor(), motion = Motion(1), dice = Dice(2)
   start = quick.bonds
   var hops = 0
-  for _ in 0..4 { hops += motion.step(edit quick, heat, 25.0) }
+  for _ in 0..4 { hops += motion.step(edit quick, heat, 25.0).hops }
   plain_hops = plain_step(edit plain, heat, 100, edit dice)
 
   expect (hops - plain_hops).abs() < plain_hops / 10
@@ -60,7 +60,7 @@ test "a gap wanders through the bulk as quickly as a free atom does through spac
   for seed in 0..20 {
     var lattice = Lattice(), motion = Motion(u32(seed))
     lattice.move(2312, 1000)
-    hops += motion.step(edit lattice, heat, 150.0)
+    hops += motion.step(edit lattice, heat, 150.0).hops
   }
 
   // Its six neighbors each try its way one time in six. That's 3,000 tries, or 1,104 hops.
@@ -69,7 +69,7 @@ test "a gap wanders through the bulk as quickly as a free atom does through spac
 
 test "nothing moves in the cold" {
   var lattice = with_vapor(), motion = Motion(1)
-  expect motion.step(edit lattice, even_heat(hop.frozen), 1000.0) == 0
+  expect motion.step(edit lattice, even_heat(hop.frozen), 1000.0).hops == 0
   expect lattice == with_vapor()
 }
 
@@ -78,7 +78,7 @@ test "no atom gets across a frozen row, however hot it is on both sides" {
   var lattice = with_vapor(), motion = Motion(1), heat = even_heat(hop.hottest)
   for site in dish.sites_where(site => dish.row(site) == 20) { heat[site] = hop.frozen }
   before = lattice.homes
-  for _ in 0..5 { expect motion.step(edit lattice, heat, 1e9) > 1000 }
+  for _ in 0..5 { expect motion.step(edit lattice, heat, 1e9).hops > 1000 }
 
   for atom, home in lattice.homes {
     expect (dish.row(home) - 20).clamp(-1, 1) == (dish.row(before[atom]) - 20).clamp(-1, 1)
@@ -88,7 +88,7 @@ test "no atom gets across a frozen row, however hot it is on both sides" {
 test "a boiling dish keeps its atoms and its bond count" {
   var lattice = Lattice(), motion = Motion(1)
   for _ in 0..5 {
-    expect motion.step(edit lattice, even_heat(hop.hottest), 1e9) > 1000
+    expect motion.step(edit lattice, even_heat(hop.hottest), 1e9).hops > 1000
   }
 
   expect Set.of(lattice.homes).size == atom_count
@@ -219,11 +219,36 @@ test "hops come at the stated rate at every pace, for one atom as for many" {
     for place in 0..=middle { heat[site_in(pen, place)] = 2400 }
   }
 
-  for _ in 0..steps { hops += motion.step(edit lattice, heat, tries) }
+  for _ in 0..steps { hops += motion.step(edit lattice, heat, tries).hops }
 
   // Of the 42 ways to go from a pen's sites, 24 stay in it.
   expected = F64(walkers * steps) * tries * 24.0 / 42.0 * (-580.0 / 2400.0).exp()
   expect is_within_percent(percent, hops, expected)
+}
+
+// The first case is stopped by the usual limit on turns, and the second by a much lower one.
+test "a step that's cut short says how much of its time it played, as its hops bear out" {
+  set_time_limit(2m)
+  (allowed, tries, steps) = each((most_turns, 1000.0, 10), (400, 12.0, 2000))
+  heat = heat_in_pens(:atom, [2400; 7])
+  var lattice = with_walkers(), motion = Motion(1), hops = 0, ticks = 0.0
+  for _ in 0..steps {
+    played = motion.step(edit lattice, heat, tries, allowed: allowed)
+    expect played.turns == allowed
+    hops += played.hops
+    ticks += tries - played.ticks_left
+  }
+
+  expect (ticks - F64(steps * allowed) / 248.0).abs() < 0.001
+  expect is_within_percent(1.0, hops, 248.0 * ticks * 24.0 / 42.0 * (-580.0 / 2400.0).exp())
+}
+
+test "a step that isn't cut short has played all of its time, even in the cold" {
+  kelvin = each(Kelvin(hop.frozen), Kelvin(2400))
+  var lattice = with_vapor(), motion = Motion(1)
+  for tries in [0.0, 0.15, 12.0] {
+    expect motion.step(edit lattice, even_heat(kelvin), tries).ticks_left == 0.0
+  }
 }
 
 // Two atoms can lie in a pen in 21 ways, and are bonded in 12. Boltzmann's law makes each of those
@@ -239,7 +264,7 @@ test "two atoms in a pen are bonded as often as Boltzmann's law says, and hop at
   all_bonded = lattice.bonds
   _ = motion.step(edit lattice, heat, 100.0)
   for _ in 0..4000 {
-    hops += motion.step(edit lattice, heat, 12.0)
+    hops += motion.step(edit lattice, heat, 12.0).hops
     apart += all_bonded - lattice.bonds
   }
 
@@ -254,6 +279,6 @@ test "two atoms in a pen are bonded as often as Boltzmann's law says, and hop at
 
 test "a pause stops every atom at once, even after a step that was cut short" {
   var lattice = with_vapor(), motion = Motion(1)
-  expect motion.step(edit lattice, even_heat(hop.hottest), 1e9) > 1000
-  expect motion.step(edit lattice, even_heat(hop.hottest), 0.0) == 0
+  expect motion.step(edit lattice, even_heat(hop.hottest), 1e9).hops > 1000
+  expect motion.step(edit lattice, even_heat(hop.hottest), 0.0).hops == 0
 }
