@@ -9,11 +9,14 @@ pub const cold: Kelvin = 20
 
 pub data Flame { at: Vec2, radius: F32, kelvin: Kelvin }
 
-pub type Heat { pub readonly kelvins: List<Kelvin>, pub readonly coolest: Kelvin = cold }
+pub type Heat { pub readonly kelvins: List<Kelvin>, pub readonly coolest: Kelvin }
   where kelvins.size == dish.site_count
   claim @kelvins.has(@coolest) and every kelvin in @kelvins { kelvin >= @coolest }
 
-pub fn Heat.new() -> Heat { Heat { kelvins: List.filled(dish.site_count, cold) } }
+// The whole dish at one temperature.
+pub fn Heat.new(kelvin: Kelvin = cold) -> Heat {
+  Heat { kelvins: List.filled(dish.site_count, kelvin), coolest: kelvin }
+}
 
 // Each site closes part of the gap to the temperature that it's being held at. It cools more slowly
 // than it warms, so a moving flame leaves a fading trail.

@@ -19,7 +19,7 @@ const bond_energy = 2320.0
 const ridge_energy = 580.0
 
 // Chances are looked up to the nearest step below, since a frame needs a great many of them.
-const kelvin_step = 10
+pub const kelvin_step = 10
 const table_size = (hottest / kelvin_step + 1) * 6
 
 // Each step of temperature has six entries, for the loss of no bonds up to five.

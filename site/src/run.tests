@@ -1,0 +1,70 @@
+import ./recipe { Cooling, quench }
+import ./specimens { Specimen }
+
+// These are the ticks in a step at each of the page's paces.
+const hops_pace = 0.15
+const slow_pace = 12.0
+const fast_pace = 250.0
+
+fn fresh_slab() -> Lattice {
+  var lattice = Lattice()
+  Specimen.slab.arrange(edit lattice)
+  lattice
+}
+
+// Returns how many steps it took.
+fn run_to_end(recipe: Recipe, edit lattice: Lattice, tries: F64, seed: u32 = 1) -> Int {
+  var run = Run(recipe), motion = Motion(seed), steps = 0
+  while not run.is_over() {
+    before = run.clock
+    run.step(edit motion, edit lattice, tries)
+    expect before < run.clock <= before + tries
+    steps += 1
+  }
+
+  expect run.clock == F64(recipe.total())
+  steps
+}
+
+test "a run that's never slowed takes just its ticks, at every pace" {
+  set_time_limit(2m)
+  (tries, steps) = each((hops_pace, 13_334), (slow_pace, 167), (60.0, 34))
+  var lattice = fresh_slab()
+  expect run_to_end(Recipe { kelvin: 400, hold: 1000, cooling: 1000 }, edit lattice, tries) == steps
+}
+
+// Over 800 atoms are on an edge, so 90,000 turns are never as many as 113 ticks.
+test "a step of a run has no more turns than any other, however many stretches it spans" {
+  var lattice = fresh_slab(), motion = Motion(1)
+  var run = Run { recipe: Recipe { kelvin: 2400, hold: 1000, cooling: 1000 }, clock: 1000.0 }
+  run.step(edit motion, edit lattice, fast_pace)
+  expect 1018 < run.ticks() < 1113
+}
+
+test "a pause halts the clock and every atom" {
+  var lattice = fresh_slab(), motion = Motion(1), run = Run(quench)
+  run.step(edit motion, edit lattice, fast_pace)
+  (paused_run, paused_lattice) = (run, lattice)
+  for _ in 0..3600 { run.step(edit motion, edit lattice, 0.0) }
+  expect run == paused_run and lattice == paused_lattice
+}
+
+// At the fast pace, every hot step is cut short, and spans several steps of 10 K as it cools.
+test "a short boil leaves the ticket's mean bonds, at the slow pace and at the fast" {
+  set_time_limit(5m)
+  tries = each(slow_pace, fast_pace)
+  (cooling, least, most) = each((Cooling(1000), 12_920, 13_010), (Cooling(0), 11_420, 11_570))
+  var bonds = 0
+  for seed in 0..20 {
+    var lattice = fresh_slab()
+    _ = run_to_end(
+      Recipe { kelvin: 2400, hold: 1000, cooling },
+      edit lattice,
+      tries,
+      seed: u32(seed),
+    )
+    bonds += lattice.bonds
+  }
+
+  expect least * 20 <= bonds <= most * 20
+}
