@@ -12,7 +12,7 @@ import ./viewport { Viewport }
 import ./world { World }
 
 // Whatever any handler or task does, only a hop, a tool or a new specimen moves an atom.
-claim never uses Lattice.move except [World.step, World.apply, World.load]
+claim never uses Lattice.move except [World.step, World.treat, World.apply, World.load]
 
 // However someone zooms or moves the view, the tour won't take away what they're looking at.
 claim before Viewport.follow { bench.end_tour called }
@@ -25,7 +25,7 @@ view Page() {
         for specimen in Specimen.all {
           <button
             class="ghost"
-            aria-pressed={specimen == bench.state.specimen}
+            aria-pressed={specimen == bench.lab.world.specimen}
             on.click={bench.choose(specimen)}
           >
             {specimen.title}
@@ -33,7 +33,7 @@ view Page() {
         }
       </div>
       <Help/>
-      <p id="specimen-hint">{bench.state.specimen.hint}</p>
+      <p id="specimen-hint">{bench.lab.world.specimen.hint}</p>
     </header>
     <main>
       <Stage/>

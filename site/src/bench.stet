@@ -1,15 +1,15 @@
-// The page's state: the world, and what the person is doing to it.
+// The page's state: the lab, and what the person is doing to it.
 import shading { Vec2, vec2 }
 import ./backlog { Backlog, Work }
 import ./heat { Flame }
+import ./lab { Lab }
 import ./ring { Ring }
 import ./rover { Rover }
 import ./settings
 import ./specimens { Specimen }
 import ./tools { Stroke, Tool }
-import ./world { World }
 
-pub var state = World(1)
+pub var lab = Lab(1)
 pub var tool = Tool.warm
 
 // Where the pointer is on the plane, if it's over the canvas.
@@ -30,7 +30,7 @@ fn radius_of(choice: Tool) -> F32 { choice.radius * F32(settings.size_percent) /
 pub fn choose(specimen: Specimen) {
   end_tour()
   @pending.clear()
-  @state.load(specimen)
+  @lab.load(specimen)
 }
 
 // A page that's only being watched shows each specimen in turn. That ends for good at the first
@@ -40,7 +40,7 @@ task tour {
 
   loop {
     await sleep(45s)
-    @state.load(@state.specimen.next())
+    @lab.load(@lab.world.specimen.next())
   }
 }
 
@@ -91,7 +91,7 @@ fn use_tool(from: Vec2, to: Vec2) {
 }
 
 fn catch_up() {
-  for work in @pending.take_strokes() { @state.apply(work.tool, work.stroke) }
+  for work in @pending.take_strokes() { @lab.apply(work.tool, work.stroke) }
 }
 
 fn flame_at(at: Vec2) -> Flame {
@@ -99,12 +99,12 @@ fn flame_at(at: Vec2) -> Flame {
 }
 
 pub fn step() {
-  if settings.flame_roams and settings.pace != :paused { @roamer.step(@state.lattice) }
+  if settings.flame_roams and settings.pace != :paused { @roamer.step(@lab.world.lattice) }
   if @is_pressed and @tool.timing == :hold and @pointer is some(at) {
     if @tool == :warm { @pending.add_flame(flame_at(at)) } else { use_tool(at, at) }
   }
 
   held = @pending.take_flame()
   flame = if settings.flame_roams { flame_at(@roamer.at) } else { held }
-  @state.step(settings.oven, flame, settings.pace.tries)
+  @lab.step(settings.oven, flame, settings.pace.tries)
 }

@@ -26,6 +26,6 @@ pub fn press(event: KeyEvent) {
     :pick(tool) => bench.pick(tool)
     :pause => settings.toggle_pause()
     :show_bonds => settings.toggle_bonds()
-    :start_over => bench.choose(bench.state.specimen)
+    :start_over => bench.choose(bench.lab.world.specimen)
   }
 }

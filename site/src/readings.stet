@@ -7,9 +7,9 @@ import ./lattice
 import ./palette
 
 pub view Readings() {
-  live counts = census.of(bench.state.lattice)
-  live now = figures.of(bench.state.lattice)
-  live gained = @now.bonds - bench.state.first_bonds
+  live counts = census.of(bench.lab.world.lattice)
+  live now = figures.of(bench.lab.world.lattice)
+  live gained = @now.bonds - bench.lab.world.first_bonds
 
   <section aria-label="Readings">
     <dl class="figures">
@@ -40,10 +40,10 @@ view Chart() {
       role="img"
       aria-labelledby="chart-title"
     >
-      <polyline points={bench.state.history.points()}/>
+      <polyline points={bench.lab.world.history.points()}/>
     </svg>
-    <small>"high " <span>{bench.state.history.highest().with_commas()}</span></small>
-    <small>"low " <span>{bench.state.history.lowest().with_commas()}</span></small>
+    <small>"high " <span>{bench.lab.world.history.highest().with_commas()}</span></small>
+    <small>"low " <span>{bench.lab.world.history.lowest().with_commas()}</span></small>
   </div>
 }
 

@@ -56,7 +56,7 @@ task play {
 
     graphics.resize_to_display(canvas)
     @shown.resize(F64(canvas.client_width), F64(canvas.client_height))
-    picture.draw(canvas, bench.state, @shown.camera(), bench.reach, settings.shows_bonds)
+    picture.draw(canvas, bench.lab.world, @shown.camera(), bench.reach, settings.shows_bonds)
   }
 }
 

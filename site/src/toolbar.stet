@@ -21,7 +21,7 @@ pub view Toolbar() {
 
 // Both wordings are short, since a second line would resize the dish in the middle of a drag.
 view BuildHint() {
-  live count = bench.state.bed.spares(bench.state.lattice).size
+  live count = bench.lab.world.bed.spares(bench.lab.world.lattice).size
 
   if @count == 0 {
     <strong id="spare">"The bed is empty."</strong>

@@ -7,6 +7,7 @@ import ./history { History }
 import ./hop { Kelvin }
 import ./lattice { Lattice }
 import ./motion { Motion, is_as_left, is_hop }
+import ./run { Run }
 import ./specimens { Specimen }
 import ./tools { Stroke, Tool }
 import ./trips { Trip }
@@ -98,6 +99,21 @@ pub fn World.step(edit self, oven: Kelvin, flame: Flame?, tries: F64) {
 
   @heat.step(oven, flame)
   _ = @motion.step(edit @lattice, @heat.kelvins, tries)
+  @end_step(tries)
+}
+
+// Puts the whole dish at one temperature at once.
+pub fn World.set_heat(edit self, kelvin: Kelvin) { @heat = Heat(kelvin) }
+
+// A step in which a run sets the heat, in place of the oven and the flame.
+pub fn World.treat(edit self, edit run: Run, tries: F64) {
+  run.step(edit @motion, edit @lattice, tries)
+  @set_heat(run.kelvin())
+  @end_step(tries)
+}
+
+// Brings the picture and the chart up to date with a step's hops.
+fn World.end_step(edit self, tries: F64) {
   trips.advance(edit @trips, @lattice, tries < 1.0)
   if tries == 0.0 { return }
 
