@@ -3,12 +3,20 @@
 import ./heat { Flame, cold }
 import ./hop { Kelvin }
 import ./recipe { Recipe }
+import ./results { Results, Sample }
 import ./run { Run }
 import ./specimens { Specimen }
 import ./tools { Stroke, Tool }
 import ./world { World }
 
-pub type Lab { pub readonly world: World, pub readonly run: Run? = none }
+// `before` is the crystal that the present run began with.
+pub type Lab {
+  pub readonly world: World,
+  pub readonly run: Run? = none,
+  before: Sample? = none,
+  pub readonly results: Results = Results(),
+}
+  claim (@before is none) == (@run is none)
   // During a run, the whole dish is at the run's temperature.
   claim if @run is some(run) {
     every kelvin in @world.heat.kelvins { kelvin == run.kelvin() }
@@ -41,12 +49,18 @@ pub fn Lab.start(edit self, recipe: Recipe) {
 
   if @run is not none { return }
   @world.set_heat(recipe.kelvin)
-  @run = Run(recipe)
+  (@run, @before) = (Run(recipe), Sample(@world.crystal()))
 }
 
-// Ends the run where it is, if there is one.
+// Ends the run where it is, if there is one, and adds its row.
 pub fn Lab.stop(edit self) {
-  if @run is none { return }
-  @run = none
+  (some(run), some(before)) = (@run.take(), @before.take()) else return
   @world.set_heat(cold)
+  @results.add(run.recipe, run.ticks(), before, Sample(@world.crystal()))
+}
+
+pub fn Lab.bring_back(edit self, sample: Sample) {
+  claim if old @run is not none { identical(self, old self) }
+
+  if @run is none { @world.restore(sample.crystal.value) }
 }

@@ -1,6 +1,11 @@
 import shading { vec2 }
+import ./figures { Figures }
+import ./helpers { recount }
+import ./history { History }
 import ./plane
 import ./recipe { quench, slow_cool }
+import ./results { Row }
+import ./world { Crystal }
 
 // These are the ticks in a step at the page's paces.
 const slow_pace = 12.0
@@ -11,6 +16,13 @@ const punch_at = vec2(72, 42 * plane.row_height)
 const punch = Stroke { from: punch_at, to: punch_at, radius: 4.5 }
 
 fn Lab.is_all_at(self, kelvin: Kelvin) -> Bool { @world.heat.kelvins.all(other => other == kelvin) }
+
+fn Lab.latest(self) -> Row { @results.rows[0] }
+
+fn Lab.run_through(edit self, recipe: Recipe) {
+  @start(recipe)
+  while @run is not none { @step(cold, none, fast_pace) }
+}
 
 test "at the slow pace, a run holds and then cools on time, through a minute's pause" {
   set_time_limit(2m)
@@ -34,6 +46,7 @@ test "at the slow pace, a run holds and then cools on time, through a minute's p
 
   // That's 12.5 seconds.
   expect steps == 750 and lab.is_all_at(20)
+  expect lab.latest().ticks == 9000 and not lab.latest().was_stopped()
 }
 
 test "the tools, the flame, the oven and a second Run make no difference to a run" {
@@ -68,4 +81,108 @@ test "Stop leaves a warm dish warm when there's no run" {
   warm = copy lab
   lab.stop()
   expect lab == warm
+}
+
+test "a quench leaves a foam, and a slow cool from the same start heals the slab" {
+  set_time_limit(3m)
+  var lab = Lab(1)
+  lab.run_through(quench)
+  quenched = lab.latest()
+  expect quenched.before.figures == Figures { bonds: 13_569, holes: 3, pieces: 2 }
+  foam = quenched.after.figures
+  expect 10_400 <= foam.bonds <= 11_300 and foam.holes > 100 and foam.pieces > 200
+  for _ in 0..600 { lab.step(cold, none, fast_pace) }
+  expect recount(lab.world.lattice) == foam
+
+  lab.bring_back(quenched.before)
+  lab.run_through(slow_cool)
+  cooled = lab.latest()
+  expect cooled.before == quenched.before
+  healed = cooled.after.figures
+  expect healed.bonds > 13_400 and healed.holes < 10 and healed.pieces < 20
+
+  for row in [quenched, cooled, quenched, cooled] {
+    lab.bring_back(row.after)
+    expect recount(lab.world.lattice) == row.after.figures
+  }
+}
+
+test "Before brings back a punched slab and its bed, after work on another specimen" {
+  set_time_limit(2m)
+  var lab = Lab(1)
+  lab.apply(:punch, punch)
+  punched = copy lab.world
+  lab.run_through(quench)
+  lab.load(:mist)
+  lab.apply(:carve, Stroke { from: vec2(2, 20), to: vec2(126, 40), radius: 5.6 })
+  lab.apply(:build, Stroke { from: vec2(2, 4), to: vec2(60, 4), radius: 1.5 })
+  for _ in 0..20 { lab.step(800, none, slow_pace) }
+
+  lab.bring_back(lab.latest().before)
+  world = lab.world
+  expect world.specimen == :slab and lab.is_all_at(20)
+  expect world.lattice == punched.lattice and world.bed == punched.bed
+  expect lab.latest().before.figures == Figures { bonds: 13_533, holes: 4, pieces: 2 }
+  expect world.lattice.bonds - world.first_bonds == -36
+  expect world.bed.spares(world.lattice).size == 650
+  expect world.history == History(13_533)
+  expect world.trips.map(trip => trip.position()) == world.lattice.homes.map(plane.center)
+}
+
+type Deed =
+  | cut(Tool)
+  | warm
+  | choose(Specimen)
+  | start
+  | play
+  | stop
+  | recall(row: u8, is_after: Bool)
+
+// The crystal, read from the world field by field.
+fn Lab.seen(self) -> Crystal {
+  World { specimen, lattice, bed, first_bonds, .. } = @world
+  Crystal { specimen, lattice, bed, first_bonds }
+}
+
+// The plain record has each run's two crystals, and forgets none.
+test "the rows keep just what the latest six runs began and ended with, whatever is done" (
+  earlier_runs: u8,
+  deeds: List<Deed>,
+) {
+  set_time_limit(3m)
+  var lab = Lab(1), record = List<(Crystal, Crystal)>(), began: Crystal? = none
+  var all = List<Deed>()
+  for _ in 0..earlier_runs % 7 { all.extend([:start, :play, :stop]) }
+  for k, deed in all + deeds + [Deed.stop] {
+    was = lab.seen()
+    if deed is :stop | :choose(_) and began.take() is some(first) { record.push((first, was)) }
+    match deed {
+      :cut(tool) => lab.apply(tool, Stroke { ..punch, from: vec2(F32(k * 7 % 128), 20) })
+      :warm => lab.step(2400, none, 1.0)
+      :choose(specimen) => lab.load(specimen)
+      :start => {
+        lab.start(slow_cool)
+        began = began else was
+      }
+      :play => lab.step(cold, none, 1.0)
+      :stop => lab.stop()
+      :recall(index, is_after) => {
+        row = lab.results.rows.get(index % 6) else continue
+        lab.bring_back(if is_after { row.after } else { row.before })
+        (first, last) = record[row.number - 1]
+        expect lab.seen() == if began is not none { was } else if is_after { last } else { first }
+      }
+    }
+  }
+
+  expect lab.results.rows.size == min(record.size, 6)
+  for k, row in lab.results.rows {
+    (first, last) = record[record.size - 1 - k]
+    expect row.number == record.size - k and row.was_stopped()
+    expect row.before.crystal.value == first and row.after.crystal.value == last
+    if k == 0 {
+      expect (row.before.figures, row.after.figures)
+        == (recount(first.lattice), recount(last.lattice))
+    }
+  }
 }

@@ -29,6 +29,9 @@ pub type World {
   dice: Dice,
 }
 
+// All of a world that Before and After bring back.
+pub data Crystal { specimen: Specimen, lattice: Lattice, bed: Bed, first_bonds: Int }
+
 pub fn World.new(seed: u32) -> World {
   lattice = Lattice()
   var world = World {
@@ -55,6 +58,19 @@ pub fn World.load(edit self, specimen: Specimen) {
   @bed = Bed()
   @heat = Heat()
   @first_bonds = @lattice.bonds
+  @history = History(@lattice.bonds)
+}
+
+pub fn World.crystal(self) -> Crystal {
+  Crystal { specimen: @specimen, lattice: @lattice, bed: @bed, first_bonds: @first_bonds }
+}
+
+// The atoms don't fly to their places, so that two crystals can be compared by flipping them.
+pub fn World.restore(edit self, crystal: Crystal) {
+  (@specimen, @lattice, @bed) = (crystal.specimen, crystal.lattice, crystal.bed)
+  @first_bonds = crystal.first_bonds
+  @trips = trips.at_rest(@lattice)
+  @heat = Heat()
   @history = History(@lattice.bonds)
 }
 
