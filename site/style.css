@@ -8,7 +8,7 @@ html, body { margin: 0; height: 100%; background: #07090f; }
   --faint: #94a0bf;
   --line: #1d2540;
   display: grid;
-  grid-template: "header header" auto "main aside" minmax(0, 1fr) / minmax(0, 1fr) 17.5rem;
+  grid-template: "header header" auto "main aside" minmax(0, 1fr) / minmax(0, 1fr) clamp(17.5rem, 33vw, 23rem);
   height: 100dvh;
   color: #e6ebf7;
   background: #07090f;
@@ -17,22 +17,34 @@ html, body { margin: 0; height: 100%; background: #07090f; }
 .page > header { grid-area: header; display: flex; flex-wrap: wrap; align-items: center; gap: 0.5rem 1.5rem; padding: 0.75rem 1.25rem 0; }
 .page > header > p { flex-basis: 100%; margin: 0; color: var(--faint); }
 h1 { margin: 0; font: 500 1.5rem/1.2 Georgia, "Times New Roman", serif; }
-aside h2, aside dt, .help h3, .odds dt { margin: 0; font-size: 0.7rem; font-weight: 600; letter-spacing: 0.08em; text-transform: uppercase; color: var(--faint); }
+aside h2, aside dt, .treatment h2, .help h3, .odds dt { margin: 0; font-size: 0.7rem; font-weight: 600; letter-spacing: 0.08em; text-transform: uppercase; color: var(--faint); }
 
-main { grid-area: main; display: flex; flex-direction: column; }
-.stage { position: relative; flex: 1; margin: 0.4rem 0.75rem; }
+main { grid-area: main; display: flex; flex-direction: column; overflow-y: auto; }
+.stage { position: relative; flex: 1; min-height: 40dvh; margin: 0.4rem 0.75rem; }
 .zoom { position: absolute; top: 0; right: 0; width: 8rem; height: 3rem; pointer-events: none; }
 .zoom > * { pointer-events: auto; }
 canvas { position: absolute; inset: 0; width: 100%; height: 100%; border-radius: var(--radius); touch-action: none; cursor: crosshair; }
+.locked canvas { cursor: not-allowed; }
 #keys-hint { display: none; position: absolute; top: 0.25rem; left: 0.25rem; max-width: calc(100% - 8rem); margin: 0; padding: 0.2rem 0.6rem; border-radius: var(--radius); background: #0f1526; pointer-events: none; }
 canvas:focus-visible + #keys-hint { display: block; }
 .stage [role=alert] { position: absolute; inset: 45% 0 auto; text-align: center; }
 
-.toolbar { display: grid; justify-items: center; gap: 0.4rem; padding: 0 1rem 0.75rem; }
+.toolbar { display: grid; justify-items: center; gap: 0.4rem; padding: 0 1rem 0.4rem; }
 .toolbar p { margin: 0; color: var(--faint); text-align: center; }
 #spare { white-space: nowrap; font-weight: 600; font-variant-numeric: tabular-nums; color: #e6ebf7; }
 .choices { display: flex; flex-wrap: wrap; justify-content: center; gap: 0.25rem; }
 .choices [aria-pressed=true] { color: #07090f; background: #5ff0d2; }
+
+.treatment { display: flex; flex-wrap: wrap; align-items: end; justify-content: center; gap: 0.3rem 0.75rem; margin: 0 0.75rem; padding: 0.4rem 0; border-top: 1px solid var(--line); font-variant-numeric: tabular-nums; }
+.presets, .recipe, .run { display: flex; gap: 0.25rem; }
+.presets { display: grid; grid-template-columns: auto auto; }
+.presets h2 { grid-column: 1 / -1; }
+.recipe label { gap: 0.1rem; margin: 0; font-size: 0.75rem; font-weight: 400; color: var(--faint); }
+.treatment :is(button, select) { height: 1.75rem; min-height: 0; padding-block: 0; font-size: 0.85rem; }
+#progress { flex-basis: 100%; display: flex; align-items: center; justify-content: center; gap: 0.75rem; margin: 0; white-space: nowrap; color: var(--faint); }
+#progress progress { flex: 0 1 24rem; min-width: 0; margin: 0; }
+#progress span { min-width: 7ch; text-align: right; color: #e6ebf7; }
+#progress span:last-child { min-width: 20ch; }
 
 aside { grid-area: aside; display: flex; flex-direction: column; justify-content: safe center; gap: 1.25rem; padding: 0.75rem 1.25rem 0.75rem 0.5rem; overflow-y: auto; font-variant-numeric: tabular-nums; }
 aside section { display: grid; gap: 0.5rem; }
@@ -72,7 +84,7 @@ aside .choices button { flex: 1; }
 .odds dd { margin: 0; font-size: 1.2rem; color: #5ff0d2; }
 
 /* Where there's room, the zoom buttons go beside the tools, and cover none of the dish. */
-@media (min-width: 1150px) {
+@media (min-width: 1240px) {
   .zoom { top: 100%; }
 }
 

@@ -8,6 +8,7 @@ import ./settings { Settings }
 import ./specimens { Specimen }
 import ./stage { Stage }
 import ./toolbar { Toolbar }
+import ./treatment { Treatment }
 import ./viewport { Viewport }
 import ./world { World }
 
@@ -38,10 +39,11 @@ view Page() {
     <main>
       <Stage/>
       <Toolbar/>
+      <Treatment/>
     </main>
     <aside>
       <Readings/>
-      <Settings/>
+      <Settings is_locked={bench.is_running}/>
     </aside>
   </div>
 }

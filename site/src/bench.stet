@@ -3,6 +3,7 @@ import shading { Vec2, vec2 }
 import ./backlog { Backlog, Work }
 import ./heat { Flame }
 import ./lab { Lab }
+import ./recipe { Recipe }
 import ./ring { Ring }
 import ./rover { Rover }
 import ./settings
@@ -21,6 +22,8 @@ var pending = Backlog()
 var roamer = Rover(vec2(32, 40), 1)
 
 var is_touring = true
+
+pub live is_running = @lab.run is not none
 
 live radius = radius_of(@tool)
 pub live reach = @pointer.map(at => Ring { at, radius: @radius })
@@ -46,12 +49,32 @@ task tour {
 
 pub fn end_tour() { @is_touring = false }
 
-pub fn pick(choice: Tool) { @tool = choice }
+pub fn start_run(recipe: Recipe) {
+  if @is_running { return }
+  end_tour()
+  settings.stop_roaming()
 
+  // A finger's warming lags behind it, so what's left of that is played out now.
+  release()
+  while @pending.take_flame() is some(flame) {
+    @lab.step(settings.oven, flame, settings.pace.tries)
+  }
+
+  settings.turn_oven_off()
+  @lab.start(recipe)
+}
+
+pub fn stop_run() { @lab.stop() }
+
+pub fn pick(choice: Tool) {
+  if not @is_running { @tool = choice }
+}
+
+// A press that begins during a run leaves no work waiting, and isn't taken up when the run ends.
 pub fn press(point: Vec2) {
   settings.stop_roaming()
-  (@pointer, @is_pressed) = (point, true)
-  use_tool(point, point)
+  (@pointer, @is_pressed) = (point, not @is_running)
+  if @is_pressed { use_tool(point, point) }
 }
 
 // A finger's press, whose work waits to see whether a second finger is coming.

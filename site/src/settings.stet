@@ -33,7 +33,9 @@ pub fn toggle_bonds() { @shows_bonds = not @shows_bonds }
 
 pub fn stop_roaming() { @flame_roams = false }
 
-pub view Settings() {
+pub fn turn_oven_off() { @oven = heat.cold }
+
+pub view Settings(is_locked: Bool) {
   <section aria-label="Settings">
     <label class="slider">
       "Flame" <output>"{@flame.with_commas()} K"</output>
@@ -43,6 +45,7 @@ pub view Settings() {
         min="300"
         max={hop.hottest}
         step="20"
+        disabled={is_locked}
         value={edit @flame}
       />
     </label>
@@ -54,6 +57,7 @@ pub view Settings() {
         min={heat.cold}
         max={hop.hottest}
         step="20"
+        disabled={is_locked}
         value={edit @oven}
       />
     </label>
@@ -65,6 +69,7 @@ pub view Settings() {
         min="50"
         max="200"
         step="10"
+        disabled={is_locked}
         value={edit @size_percent}
       />
     </label>
@@ -76,7 +81,8 @@ pub view Settings() {
       }
     </div>
     <label>
-      <input type="checkbox" role="switch" checked={edit @flame_roams}/>"Let the flame roam"
+      <input type="checkbox" role="switch" disabled={is_locked} checked={edit @flame_roams}/>
+      "Let the flame roam"
     </label>
     <label><input type="checkbox" role="switch" checked={edit @shows_bonds}/>"Show bonds"</label>
   </section>

@@ -153,7 +153,7 @@ fn lose_focus() {
 pub view Stage() {
   live scale = @shown.zoom.scale
 
-  <div class="stage">
+  <div class="stage" class.locked={bench.is_running}>
     <canvas
       role="application"
       tabindex="0"

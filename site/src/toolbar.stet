@@ -7,14 +7,25 @@ pub view Toolbar() {
   <div class="toolbar">
     <div class="choices" role="group" aria-label="Tool">
       for tool in Tool.all {
-        <button class="ghost" aria-pressed={tool == bench.tool} on.click={bench.pick(tool)}>
+        <button
+          class="ghost"
+          aria-pressed={tool == bench.tool}
+          disabled={bench.is_running}
+          on.click={bench.pick(tool)}
+        >
           <ToolIcon tool={tool}/>
           {tool.title}
         </button>
       }
     </div>
     <p id="tool-hint">
-      if bench.tool == :build { <BuildHint/> } else { {bench.tool.hint} }
+      if bench.is_running {
+        "A run locks the tools, flame, oven and recipe."
+      } else if bench.tool == :build {
+        <BuildHint/>
+      } else {
+        {bench.tool.hint}
+      }
     </p>
   </div>
 }
