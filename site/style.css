@@ -8,7 +8,7 @@ html, body { margin: 0; height: 100%; background: #07090f; }
   --faint: #94a0bf;
   --line: #1d2540;
   display: grid;
-  grid-template: "header header" auto "main aside" minmax(0, 1fr) / minmax(0, 1fr) clamp(17.5rem, 33vw, 23rem);
+  grid-template: "header header" auto "main aside" minmax(0, auto) "main results" minmax(min(12.5rem, 40dvh), 1fr) / minmax(0, 1fr) clamp(17.5rem, 33vw, 23rem);
   height: 100dvh;
   color: #e6ebf7;
   background: #07090f;
@@ -17,10 +17,10 @@ html, body { margin: 0; height: 100%; background: #07090f; }
 .page > header { grid-area: header; display: flex; flex-wrap: wrap; align-items: center; gap: 0.5rem 1.5rem; padding: 0.75rem 1.25rem 0; }
 .page > header > p { flex-basis: 100%; margin: 0; color: var(--faint); }
 h1 { margin: 0; font: 500 1.5rem/1.2 Georgia, "Times New Roman", serif; }
-aside h2, aside dt, .treatment h2, .help h3, .odds dt { margin: 0; font-size: 0.7rem; font-weight: 600; letter-spacing: 0.08em; text-transform: uppercase; color: var(--faint); }
+aside h2, aside dt, .treatment h2, .results :is(h2, th), .help h3, .odds dt { margin: 0; font-size: 0.7rem; font-weight: 600; letter-spacing: 0.08em; text-transform: uppercase; color: var(--faint); }
 
 main { grid-area: main; display: flex; flex-direction: column; overflow-y: auto; }
-.stage { position: relative; flex: 1; min-height: 40dvh; margin: 0.4rem 0.75rem; }
+.stage { position: relative; flex: 1; min-height: min(100dvh - 10rem, 32vw, 24rem); margin: 0.4rem 0.75rem; }
 .zoom { position: absolute; top: 0; right: 0; width: 8rem; height: 3rem; pointer-events: none; }
 .zoom > * { pointer-events: auto; }
 canvas { position: absolute; inset: 0; width: 100%; height: 100%; border-radius: var(--radius); touch-action: none; cursor: crosshair; }
@@ -46,11 +46,12 @@ canvas:focus-visible + #keys-hint { display: block; }
 #progress span { min-width: 7ch; text-align: right; color: #e6ebf7; }
 #progress span:last-child { min-width: 20ch; }
 
-aside { grid-area: aside; display: flex; flex-direction: column; justify-content: safe center; gap: 1.25rem; padding: 0.75rem 1.25rem 0.75rem 0.5rem; overflow-y: auto; font-variant-numeric: tabular-nums; }
-aside section { display: grid; gap: 0.5rem; }
+aside { grid-area: aside; display: flex; flex-direction: column; gap: 0.85rem; padding: 0.25rem 1.25rem 0.4rem 0.5rem; overflow-y: auto; font-variant-numeric: tabular-nums; }
+aside section { display: grid; gap: 0.3rem; }
 
-.figures { display: grid; grid-template-columns: 1.25fr 1fr auto; margin: 0; }
-.figures dd { margin: 0; font-size: 1.35rem; }
+.figures { display: grid; grid-template-columns: 1.2fr 1fr 1fr 1.25fr auto; margin: 0; }
+.figures dt { letter-spacing: 0.03em; }
+.figures dd { margin: 0; font-size: clamp(0.95rem, 1.7vw, 1.2rem); }
 #change { color: #5ff0d2; }
 #change.lost { color: #ff7a45; }
 
@@ -61,17 +62,36 @@ aside section { display: grid; gap: 0.5rem; }
 .chart span { color: #e6ebf7; }
 .chart polyline { fill: none; stroke: #5ff0d2; stroke-width: 1.5; stroke-linejoin: round; vector-effect: non-scaling-stroke; }
 
-.legend { display: grid; gap: 0.2rem; margin: 0; padding: 0; list-style: none; }
-.legend li { display: flex; align-items: center; gap: 0.6rem; margin: 0; }
-.legend svg { width: 1.15rem; }
+.legend { columns: 2; column-gap: 0.9rem; margin: 0; font-size: 0.8rem; white-space: nowrap; padding: 0; list-style: none; }
+.legend li { display: flex; align-items: center; gap: 0.35rem; margin: 0; }
+.legend svg { flex: none; width: 1rem; }
 .legend text { font-size: 13px; font-weight: 700; text-anchor: middle; fill: #07090f; }
 .legend text.on-dark { fill: white; }
 .legend .count { margin-left: auto; }
 
-.slider { display: grid; grid-template-columns: 1fr auto; gap: 0; font-weight: 400; }
-.slider output { grid-area: 1 / 2; color: var(--faint); }
-.slider input { grid-column: 1 / -1; width: 100%; min-height: 0; margin: 0.2rem 0; }
+.slider { display: grid; grid-template-columns: 4rem minmax(0, 1fr) 3.75rem; align-items: center; gap: 0; font-weight: 400; }
+.slider output { grid-area: 1 / 3; text-align: right; color: var(--faint); }
+.slider input { grid-area: 1 / 2; width: 100%; min-height: 0; margin: 0; }
+.switches { display: flex; flex-wrap: wrap; justify-content: space-between; gap: 0.3rem; }
 aside .choices button { flex: 1; }
+
+.results { grid-area: results; container-type: inline-size; display: flex; flex-direction: column; min-height: 0; padding: 0.25rem 1.25rem 0.25rem 0.5rem; font-variant-numeric: tabular-nums; }
+.results > header { display: flex; align-items: center; justify-content: space-between; height: 1.1rem; margin: 0; }
+.results p { margin: 0.25rem 0 0; color: var(--faint); }
+.results small { font-size: 0.8rem; color: #ffd84d; }
+
+/* The column is too narrow for a row on one line, so each takes three, with its figures last. */
+.results .data-table { min-height: 0; margin: 0; padding: 0; overflow-y: auto; --row-background: #07090f; }
+.results :is(table, thead, tbody) { display: block; }
+.results thead { position: sticky; top: 0; z-index: 1; background: #07090f; }
+.results tr { display: grid; grid-template-columns: 1.55fr 1fr 1fr; align-items: center; column-gap: 0.4rem; height: auto; padding: 0.2rem 0; border-bottom: 1px solid var(--line); }
+.results :is(th, td) { position: static; width: auto; min-width: 0; max-width: none; height: auto; padding: 0; border: 0; overflow: visible; white-space: normal; background: none; box-shadow: none; }
+.results td { font-size: min(0.85rem, 4.4cqw); }
+.results th:is(:nth-child(-n + 2), :last-child) { position: absolute; width: 1px; height: 1px; overflow: hidden; clip-path: inset(50%); }
+.results td:nth-child(1) { grid-area: 1 / 1 / auto / -1; display: flex; align-items: baseline; justify-content: space-between; }
+.results td:nth-child(2) { grid-area: 2 / 1 / auto / -1; margin-right: 6.75rem; font-size: 0.8rem; color: var(--faint); }
+.results td:nth-child(6) { grid-area: 2 / 1 / auto / -1; justify-self: end; display: flex; gap: 0.25rem; margin-right: 2px; }
+.results td button { height: 1.6rem; min-height: 0; padding: 0 0.5rem; font-size: 0.8rem; }
 
 .help-button { margin-left: auto; }
 .help { width: 36rem; border-color: var(--line); background: #0f1526; }
@@ -84,16 +104,20 @@ aside .choices button { flex: 1; }
 .odds dd { margin: 0; font-size: 1.2rem; color: #5ff0d2; }
 
 /* Where there's room, the zoom buttons go beside the tools, and cover none of the dish. */
-@media (min-width: 1240px) {
+@media (min-width: 1150px) {
   .zoom { top: 100%; }
 }
 
 /* On a phone, the readings go under the dish, and the page scrolls. A swipe on the dish works the
    tool, so the dish mustn't fill the screen. */
 @media (max-width: 760px) {
-  .page { grid-template: "header" "main" "aside" / minmax(0, 1fr); height: auto; }
-  .stage { flex: none; height: min(75vw, 75svh); }
-  aside { padding-left: 1.25rem; }
+  .page { grid-template: "header" "main" "results" "aside" / minmax(0, 1fr); height: auto; }
+  .stage { flex: none; min-height: 0; height: min(75vw, 75svh); }
+  aside, .results { padding-left: 1.25rem; }
+  aside { padding-block: 0.75rem; }
+  .results { max-height: 17rem; }
+  .treatment { row-gap: 0.5rem; }
+  .treatment :is(button, select), .results td button, .slider { height: 2.1rem; }
   .page > header { column-gap: 0; }
   .page > header > :is(.choices, p) { order: 1; }
   .choices { width: 100%; gap: 0; }

@@ -3,6 +3,7 @@ import ./bench
 import ./commands
 import ./help { Help }
 import ./lattice { Lattice }
+import ./logbook { Logbook }
 import ./readings { Readings }
 import ./settings { Settings }
 import ./specimens { Specimen }
@@ -41,6 +42,7 @@ view Page() {
       <Toolbar/>
       <Treatment/>
     </main>
+    <Logbook/>
     <aside>
       <Readings/>
       <Settings is_locked={bench.is_running}/>

@@ -1,5 +1,7 @@
 import random
-import test_tabs { BrowserTab, TestColor, css, open_blank_tab, open_tab, wait }
+import test_tabs {
+  BoundingBox, BrowserTab, TestColor, becomes_true, css, open_blank_tab, open_tab, wait,
+}
 import ./dish
 import ./helpers { recount_bonds }
 import ./tools { Tool }
@@ -994,6 +996,8 @@ test "a phone on its side shows the whole dish at once" {
 test "a pinch whose second finger lands beside the zoom buttons punches no hole" {
   set_time_limit(6m)
   tab = open_page_with(:punch)
+  tab.resize(1100, 680)  // In a wider window, the buttons are off the dish.
+  wait(50ms)
   (canvas, button) = (tab.bounding_box(css("canvas")), tab.bounding_box("Zoom in"))
   land(tab, 72.0, 42)
   tab.finger_down(css(".stage"), button.x - canvas.x - 10.0, 44.0, finger: 2)
@@ -1020,13 +1024,13 @@ test "in any window, there's room to scroll past the canvas, and only buttons co
 }
 
 fn recipe_on(tab: BrowserTab) -> List<Text> {
-  ["Temperature", "Hold", "Cooling time"].map(field => tab.value(field))
+  ["Temperature", "Hold (ticks)", "Cooling (ticks)"].map(field => tab.value(field))
 }
 
 fn set_recipe(tab: BrowserTab, kelvin: Int, hold: Int, cooling: Int) {
   tab.type("Temperature", "{kelvin.with_commas()} K")
-  tab.type("Hold", "{hold.with_commas()} ticks")
-  tab.type("Cooling time", "{cooling.with_commas()} ticks")
+  tab.type("Hold (ticks)", "{hold.with_commas()}")
+  tab.type("Cooling (ticks)", "{cooling.with_commas()}")
 }
 
 // The temperature and the ticks, or nothing if there's no run.
@@ -1043,8 +1047,8 @@ test "the presets fill in the recipe, which offers just the ticket's values" {
 
   expect tab.texts(css(".recipe option"))
     == List.filled_by(106, k => "{(300 + 20 * k).with_commas()} K")
-      + List.filled_by(50, k => "{(1000 + 1000 * k).with_commas()} ticks")
-      + List.filled_by(201, k => "{(1000 * k).with_commas()} ticks")
+      + List.filled_by(50, k => "{(1000 + 1000 * k).with_commas()}")
+      + List.filled_by(201, k => "{(1000 * k).with_commas()}")
 }
 
 test "Run ends the tour and the roaming, turns the oven off, and locks all that could meddle" {
@@ -1057,7 +1061,7 @@ test "Run ends the tour and the roaming, turns the oven off, and locks all that 
 
   locked = Tool.all.map(tool => Text(tool.title))
     + ["Flame", "Oven", "Tool size", "Let the flame roam", "Quench", "Slow cool"]
-    + ["Temperature", "Hold", "Cooling time"]
+    + ["Temperature", "Hold (ticks)", "Cooling (ticks)"]
   expect locked.all(control => tab.is_disabled(control))
   expect tab.attribute("Run", "aria-disabled") == "true"
   for control in ["Pause", "Slow", "Show bonds", "Zoom in", "How it works"] {
@@ -1116,6 +1120,13 @@ test "no mouse, finger or key cuts during a run, then or later" {
   wait(300ms)
   tab.finger_up()
   expect figures_on(tab) == (13_569, 3, 2)
+  expect row_on(tab, 1) == [
+    "1. Scratches Stopped at 0 ticks",
+    "2,400 K, hold 5,000, cool 50,000",
+    "13,569 → 13,569",
+    "3 → 3",
+    "2 → 2",
+  ]
 
   drag(tab, 72.0, 72.0, 42)
   expect figures_on(tab) == (13_533, 4, 2)
@@ -1159,4 +1170,202 @@ test "Run first does a finger's waiting work, so it starts from what the mouse w
   set_time_limit(6m)
   tool = each(Tool.punch, Tool.pepper, Tool.warm)
   expect readings_at_start(tool, true) == readings_at_start(tool, false)
+}
+
+// A row's cells, without its buttons. Its place counts from the top.
+fn row_on(tab: BrowserTab, place: Int) -> List<Text> {
+  tab.texts(css(".results tbody tr:nth-child({place}) td:not(:last-child)"))
+    .map(cell => cell.replace("\u{a0}", " "))
+}
+
+fn row_titles(tab: BrowserTab) -> List<Text> { tab.texts(css(".results td strong")) }
+
+// How a row words the change from some figures to those that are on the page.
+fn changes_since(tab: BrowserTab, before: [Text]) -> List<Text> {
+  now = tab.texts(css("#bonds, #holes, #pieces"))
+  [0, 1, 2].map(k => "{before[k]} → {now[k]}")
+}
+
+fn finish_run(tab: BrowserTab) {
+  tab.click("Run")
+  expect becomes_true(1m, () => progress(tab) == [])
+}
+
+test "two runs from one start each add a row, whose Afters can be flipped between" {
+  set_time_limit(6m)
+  tab = open_page()
+  expect tab.is_visible("Each run adds a row here.")
+  finish_run(tab)
+  (quenched, first_row) = (readings(tab), row_on(tab, 1))
+  expect first_row
+    == ["1. Scratches", "2,400 K, hold 5,000, cool 0"] + changes_since(tab, ["13,569", "3", "2"])
+  (bonds, holes, pieces) = figures_on(tab)
+  expect 10_400 <= bonds <= 11_300 and holes > 100 and pieces > 200
+  wait(1s)
+  expect readings(tab) == quenched
+
+  tab.click("Before run 1")
+  expect figures_on(tab) == (13_569, 3, 2)
+  set_recipe(tab, 800, 1000, 2000)
+  finish_run(tab)
+  annealed = readings(tab)
+  expect row_on(tab, 1)
+    == ["2. Scratches", "800 K, hold 1,000, cool 2,000"] + changes_since(tab, ["13,569", "3", "2"])
+  expect row_on(tab, 2) == first_row and annealed != quenched
+
+  for _ in 0..2 {
+    tab.click("After run 1")
+    expect readings(tab) == quenched
+    tab.click("After run 2")
+    expect readings(tab) == annealed
+  }
+}
+
+test "Before puts the page back as it was, but for the recipe, the pace and the view" {
+  set_time_limit(6m)
+  tab = open_page_with(:punch)
+  tab.type("Tool size", "90")
+  drag(tab, 72.0, 72.0, 42)
+  punched = readings(tab)
+  tab.click("Run")
+  wait(200ms)
+  tab.click("Mist")
+  tab.click("Carve")
+  drag(tab, 2.0, 126.0, 30)
+  tab.click("Build")
+  drag(tab, 2.0, 60.0, 4)
+  tab.type("Oven", "800")
+  for control in ["Let the flame roam", "Slow", "Slow cool", "Zoom in"] { tab.click(control) }
+  wait(300ms)
+
+  tab.click("Before run 1")
+  wait(300ms)
+  expect readings(tab) == punched and punched[..4] == ["13,533", "4", "2", "−36"]
+  expect spare(tab) == "650 spare atoms."
+  expect tab.texts(css("[aria-pressed=true]")) == ["Scratches", "Build", "Slow"]
+  expect tab.value("Oven") == "20" and not tab.is_checked("Let the flame roam")
+  expect tab.texts(css(".chart small")) == ["high 13,533", "low 13,533"]
+  expect recipe_on(tab) == ["2400", "5000", "50000"] and tab.is_enabled("Zoom out")
+
+  tab.click("Show all")
+  look(tab)
+  expect seen_at(tab, 72.0, 42) == "empty" and seen_at(tab, 82.0, 42) == "indigo"
+  expect has_line(tab, pixel_of(tab, 40.25, 75.5))
+}
+
+test "a new specimen or R stops a run first, and the row's After brings back what it had made" {
+  set_time_limit(6m)
+  by_key = each(false, true)
+  tab = open_page()
+  tab.click("Slow cool")
+  tab.click("Run")
+  wait(1s)
+  (boiled, ticks) = (readings(tab), progress(tab)[1].replace(" of 55,000", ""))
+  changes = changes_since(tab, ["13,569", "3", "2"])
+  if by_key { tab.press("r") } else { tab.click("Wires") }
+  expect row_on(tab, 1)
+    == ["1. Scratches Stopped at {ticks}", "2,400 K, hold 5,000, cool 50,000"] + changes
+
+  wait(300ms)
+  expect figures_on(tab) == if by_key { (13_569, 3, 2) } else { (12_557, 6, 2) }
+  tab.click("After run 1")
+  expect readings(tab) == boiled and tab.texts(css("header [aria-pressed=true]")) == ["Scratches"]
+}
+
+test "the latest six rows are kept, and carving what one brought back changes none of them" {
+  set_time_limit(6m)
+  tab = open_page_with(:carve)
+  for _ in 0..7 {
+    tab.click("Run")
+    wait(50ms)
+    tab.click("Stop")
+  }
+
+  expect row_titles(tab) == [7, 6, 5, 4, 3, 2].map(number => "{number}. Scratches")
+  rows = tab.texts(css(".results td"))
+  tab.click("Before run 2")
+  brought_back = readings(tab)
+  drag(tab, 30.0, 90.0, 50)
+  expect readings(tab) != brought_back
+  tab.click("Before run 2")
+  expect readings(tab) == brought_back and tab.texts(css(".results td")) == rows
+}
+
+test "Before ends a press, and drops the work that a finger has waiting" {
+  set_time_limit(6m)
+  tab = open_page_with(each(Tool.pepper, Tool.warm))
+  for button in ["Run", "Stop"] { tab.press_in(button, "enter") }
+  fresh = readings(tab)
+  land(tab, 47.0, 37)
+  wait(150ms)
+  tab.press_in("Before run 1", "enter")
+  wait(400ms)
+  expect readings(tab) == fresh
+}
+
+test "the keyboard alone can start a run, stop it and reach its row, which a run locks" {
+  tab = open_tab("/")
+  tab.focus("Cooling (ticks)")
+  for key in ["tab", "enter", "enter"] { tab.press(key) }
+  expect progress(tab) != [] and tab.is_focused("Run")
+  for key in ["tab", "enter", "enter", "tab", "tab"] { tab.press(key) }
+  expect row_titles(tab) == ["1. Scratches"] and tab.is_focused("Before run 1")
+
+  why = "A run locks Before and After."
+  expect not tab.is_visible(why)
+  tab.click("Run")
+  expect tab.is_disabled("Before run 1") and tab.is_disabled("After run 1") and tab.is_visible(why)
+}
+
+fn is_inside(inner: BoundingBox, outer: BoundingBox) -> Bool {
+  outer.x <= inner.x
+    and inner.x + inner.width <= outer.x + outer.width
+    and outer.y <= inner.y
+    and inner.y + inner.height <= outer.y + outer.height
+}
+
+test "at 1100 by 680, the dish is in sight with a run's progress, and then with the latest rows" {
+  set_time_limit(6m)
+  tab = open_tab("/")
+  tab.resize(1100, 680)
+  window = BoundingBox { x: 0.0, y: 0.0, width: 1100.0, height: 680.0 }
+  set_recipe(tab, 2400, 50_000, 200_000)
+  for number in 1..=7 {
+    // That scrolls down to the oldest row.
+    if number > 1 { tab.click("Before run 1") }
+    tab.click("Run")
+    for part in [css("canvas"), css("#progress"), "Stop", "Pause"] {
+      expect is_inside(tab.bounding_box(part), window)
+    }
+
+    tab.click("Stop")
+  }
+
+  table = tab.bounding_box(css(".results .data-table"))
+  expect is_inside(table, window) and is_inside(tab.bounding_box(css("canvas")), window)
+  for row in tab.bounding_boxes(css(".results tbody tr"))[..2] { expect is_inside(row, table) }
+}
+
+test "in any window, starting or ending a run leaves the dish's size alone, and all fits across" {
+  set_time_limit(6m)
+  tab = open_tab("/")
+  set_recipe(tab, 2400, 50_000, 200_000)
+  for (width, height) in [
+    (320, 568), (390, 800), (761, 600), (844, 390), (1100, 680), (1600, 900),
+  ] {
+    tab.resize(width, height)
+    for tool in ["Warm", "Build"] {
+      tab.click(tool)
+      before = tab.bounding_box(css("canvas"))
+      for button in ["Run", "Stop"] {
+        tab.click(button)
+        now = tab.bounding_box(css("canvas"))
+        expect (now.width, now.height) == (before.width, before.height)
+      }
+    }
+
+    for part in ["html", "main", "aside", ".results .data-table"] {
+      expect not tab.overflows_horizontally(css(part))
+    }
+  }
 }

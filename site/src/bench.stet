@@ -4,6 +4,7 @@ import ./backlog { Backlog, Work }
 import ./heat { Flame }
 import ./lab { Lab }
 import ./recipe { Recipe }
+import ./results { Sample }
 import ./ring { Ring }
 import ./rover { Rover }
 import ./settings
@@ -65,6 +66,15 @@ pub fn start_run(recipe: Recipe) {
 }
 
 pub fn stop_run() { @lab.stop() }
+
+pub fn bring_back(sample: Sample) {
+  if @is_running { return }
+  settings.stop_roaming()
+  settings.turn_oven_off()
+  @is_pressed = false
+  @pending.clear()
+  @lab.bring_back(sample)
+}
 
 pub fn pick(choice: Tool) {
   if not @is_running { @tool = choice }

@@ -80,10 +80,12 @@ pub view Settings(is_locked: Bool) {
         </button>
       }
     </div>
-    <label>
-      <input type="checkbox" role="switch" disabled={is_locked} checked={edit @flame_roams}/>
-      "Let the flame roam"
-    </label>
-    <label><input type="checkbox" role="switch" checked={edit @shows_bonds}/>"Show bonds"</label>
+    <div class="switches">
+      <label>
+        <input type="checkbox" role="switch" disabled={is_locked} checked={edit @flame_roams}/>
+        "Let the flame roam"
+      </label>
+      <label><input type="checkbox" role="switch" checked={edit @shows_bonds}/>"Show bonds"</label>
+    </div>
   </section>
 }

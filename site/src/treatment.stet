@@ -17,19 +17,19 @@ pub view Treatment() {
       <label>
         "Temperature"
         <select disabled={bench.is_running} value={edit @plan.kelvin}>
-          <Options least={300} most={2400} step={20} unit="K"/>
+          <Options least={300} most={2400} step={20} unit=" K"/>
         </select>
       </label>
       <label>
-        "Hold"
+        "Hold (ticks)"
         <select disabled={bench.is_running} value={edit @plan.hold}>
-          <Options least={1000} most={50_000} step={1000} unit="ticks"/>
+          <Options least={1000} most={50_000} step={1000}/>
         </select>
       </label>
       <label>
-        "Cooling time"
+        "Cooling (ticks)"
         <select disabled={bench.is_running} value={edit @plan.cooling}>
-          <Options least={0} most={200_000} step={1000} unit="ticks"/>
+          <Options least={0} most={200_000} step={1000}/>
         </select>
       </label>
     </div>
@@ -50,9 +50,9 @@ pub view Treatment() {
   </section>
 }
 
-view Options(least: Int, most: Int, step: Int, unit: Str) {
+view Options(least: Int, most: Int, step: Int, unit: Str = "") {
   for number in least..=most by step {
-    <option value={number}>"{number.with_commas()} {unit}"</option>
+    <option value={number}>"{number.with_commas()}{unit}"</option>
   }
 }
 
