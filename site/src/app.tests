@@ -869,6 +869,15 @@ test "the help explains the bed's mark" {
   expect tab.has_text(css(".help"), "sandy line is the bed")
 }
 
+test "the help explains ticks, Holes, Pieces and the experiment, even during a run" {
+  tab = open_tab("/")
+  tab.click("Run")
+  tab.click("How it works")
+  for words in ["A tick is", "Holes counts", "Pieces counts", "flip between the two Afters"] {
+    expect tab.has_text(css(".help"), words)
+  }
+}
+
 test "the help's odds are rounded to the nearest" {
   tab = open_tab("/")
   tab.type("Flame", "1220")

@@ -37,10 +37,26 @@ pub view Help() {
       <p>
         "So atoms leave bumps and corners, and stay in nooks. Nothing else rounds off a scratch or "
         "breaks a wire. Flat faces grow best near 550\u{a0}K, edges get rough by 1,000\u{a0}K, and above about "
-        "2,100\u{a0}K the crystal boils away. Boil it in the oven, then cool it quickly or slowly, and compare."
+        "2,100\u{a0}K the crystal boils away."
       </p>
       <p>
         "The tinted floor under a thin, sandy line is the bed, where chips land and Build finds its spare atoms."
+      </p>
+      <h3>"The figures"</h3>
+      <p>
+        "Bonds counts pairs of touching atoms. Holes counts the gaps that are sealed off from the rim, large "
+        "or small. Pieces counts groups of touching atoms, including lone atoms and those in the bed."
+      </p>
+      <h3>"A fair experiment"</h3>
+      <p>
+        "A tick is the time in which each atom tries one hop, on average. Seconds can't be compared, since "
+        "time slows when the dish is hot, but ticks can, at any pace. A run holds the whole dish at the "
+        "recipe's temperature for so many ticks, and then cools it steadily to 20\u{a0}K. Until it ends, the "
+        "tools, the flame and the oven are locked, so that only the recipe acts on the crystal."
+      </p>
+      <p>
+        "Carve a crystal, choose Quench, and press Run. Press its row's Before to get the same crystal back, "
+        "and run Slow cool. Then flip between the two Afters. Which left more bonds, and fewer holes and pieces?"
       </p>
       <h3>"Keys"</h3>
       <shortcuts.Sheet commands={commands.all}/>
