@@ -2,6 +2,7 @@
 import ./bench
 import ./commands
 import ./help { Help }
+import ./lab { Lab }
 import ./lattice { Lattice }
 import ./logbook { Logbook }
 import ./readings { Readings }
@@ -15,6 +16,18 @@ import ./world { World }
 
 // Whatever any handler or task does, only a hop, a tool or a new specimen moves an atom.
 claim never uses Lattice.move except [World.step, World.treat, World.apply, World.load]
+
+// Only Before and After swap the whole crystal for another.
+claim never uses World.restore except [bench.bring_back]
+
+// The tour and the flame's roaming can't sweep away what a run has made, and nor can the oven.
+claim before Lab.start {
+  bench.end_tour called and settings.stop_roaming called and settings.turn_oven_off called
+}
+
+claim before Lab.bring_back {
+  settings.stop_roaming called and settings.turn_oven_off called
+}
 
 // However someone zooms or moves the view, the tour won't take away what they're looking at.
 claim before Viewport.follow { bench.end_tour called }

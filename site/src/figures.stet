@@ -17,9 +17,10 @@ pub spec fn Figures.are_true_of(self, lattice: Lattice) -> Bool {
 pub fn of(lattice: Lattice) -> Figures {
   claim result.are_true_of(lattice)
 
-  Figures {
-    bonds: lattice.bonds,
-    holes: groups.count(holes.sealed_sites(lattice)),
-    pieces: groups.count(lattice.occupants.map(occupant => occupant is not none)),
-  }
+  is_sealed = holes.sealed_sites(lattice)
+  is_full = lattice.occupants.map(occupant => occupant is not none)
+  spec sites = range_list(0, dish.site_count)
+  prove is_sealed == sites.map(site => holes.is_sealed(lattice, site))
+  prove is_full == sites.map(site => lattice.homes.has(site))
+  Figures { bonds: lattice.bonds, holes: groups.count(is_sealed), pieces: groups.count(is_full) }
 }

@@ -1,6 +1,8 @@
 // Counts the groups that some sites fall into, when those that touch belong together. A list of
 // sites here has a flag for each site of the dish.
-import ./dish { Site }
+import ./dish { Direction, Site }
+
+part proofs/groups
 
 // Whether `portion` is some of the `members`, and touches none of the rest. So it's made of whole
 // groups.
@@ -39,25 +41,30 @@ pub fn count(members: List<Bool>) -> Int {
 
   var unseen = members, groups = 0
   for first in 0..dish.site_count {
-    if unseen[first] {
-      groups += 1
-      cross_off(edit unseen, first)
+    invariant is_crossed_off(members, unseen, first, [])
+    invariant groups == range_list(0, first).count(site => is_in_group_from(members, site, site))
+
+    proof unseen_groups_start_here(members, unseen, first)
+    if not unseen[first] { continue }
+    groups += 1
+    unseen[first] = false
+    var front: List<Site> = [first]
+    while front.pop() is some(site) {
+      invariant is_crossed_off(members, unseen, first + 1, front)
+
+      for direction in 0..6 {
+        invariant is_crossed_off(members, unseen, first + 1, front + [site])
+        invariant every done in 0..direction { not unseen[dish.neighbor(site, done)] }
+
+        next = dish.neighbor(site, direction)
+        if unseen[next] {
+          proof neighbors_share_a_group(members, site, direction, first + 1)
+          unseen[next] = false
+          front.push(next)
+        }
+      }
     }
   }
 
   groups
-}
-
-fn cross_off(edit unseen: List<Bool>, first: Site) {
-  var front: List<Site> = [first]
-  unseen[first] = false
-  while front.pop() is some(site) {
-    for direction in 0..6 {
-      next = dish.neighbor(site, direction)
-      if unseen[next] {
-        unseen[next] = false
-        front.push(next)
-      }
-    }
-  }
 }

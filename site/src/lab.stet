@@ -2,6 +2,7 @@
 // this, so nothing can get at the crystal during a run.
 import ./heat { Flame, cold }
 import ./hop { Kelvin }
+import ./lattice { Lattice }
 import ./recipe { Recipe }
 import ./results { Results, Sample }
 import ./run { Run }
@@ -18,24 +19,59 @@ pub type Lab {
 }
   claim (@before is none) == (@run is none)
   // During a run, the whole dish is at the run's temperature.
-  claim if @run is some(run) {
-    every kelvin in @world.heat.kelvins { kelvin == run.kelvin() }
-  }
+  claim if @run is some(run) { @world.is_all_at(run.recipe.kelvin_at(run.ticks())) }
+
+// Whether the rows are those of `earlier`, and one more for the run that it had. That row has the
+// crystal that the run began with, and the one that `ended` has.
+spec fn Lab.has_recorded(self, earlier: Lab, ticks: Int, ended: World) -> Bool {
+  (some(run), some(before)) = (earlier.run, earlier.before) else return false
+  row = @results.rows.first() else return false
+  @run is none
+    and @results.runs == earlier.results.runs + 1
+    and row.recipe == run.recipe
+    and row.ticks == ticks
+    and identical(row.before, before)
+    and ended.has(row.after.crystal.value)
+    and every k in 1..@results.rows.size {
+      identical(@results.rows[k], earlier.results.rows[k - 1])
+    }
+}
 
 pub fn Lab.new(seed: u32) -> Lab { Lab { world: World(seed) } }
 
 pub fn Lab.load(edit self, specimen: Specimen) {
+  claim @run is none and @world.is_all_at(20)
+  claim if old @run is some(run) {
+    @has_recorded(old self, run.ticks(), old @world)
+  } else {
+    identical(@results, old @results)
+  }
+
   @stop()
   @world.load(specimen)
 }
 
 pub fn Lab.apply(edit self, tool: Tool, stroke: Stroke) {
   claim if old @run is not none { identical(self, old self) }
+  claim identical(@results, old @results)
 
   if @run is none { @world.apply(tool, stroke) }
 }
 
 pub fn Lab.step(edit self, oven: Kelvin, flame: Flame?, tries: F64) {
+  // The oven and the flame have no part in a run, and it only ends by itself when its ticks are
+  // done.
+  claim if old @run is not none { World.step never called }
+  claim never uses Lattice.move except [World.step, World.treat]
+  claim if @run is some(run) { not run.is_over() }
+  claim if old @run is some(run) and @run is none {
+    @has_recorded(old self, run.recipe.total(), @world) and @world.is_all_at(20)
+  } else {
+    identical(@results, old @results)
+      and identical(@before, old @before)
+      and @run?.recipe == (old @run)?.recipe
+  }
+
   if edit @run is some(run) {
     @world.treat(edit run, tries)
     if run.is_over() { @stop() }
@@ -45,7 +81,12 @@ pub fn Lab.step(edit self, oven: Kelvin, flame: Flame?, tries: F64) {
 }
 
 pub fn Lab.start(edit self, recipe: Recipe) {
-  claim if old @run is not none { identical(self, old self) }
+  claim identical(@results, old @results) and @world.has(old @world.crystal())
+  claim if old @run is not none {
+    identical(self, old self)
+  } else {
+    @run == Run(recipe) and @before is some(sample) and @world.has(sample.crystal.value)
+  }
 
   if @run is not none { return }
   @world.set_heat(recipe.kelvin)
@@ -54,13 +95,25 @@ pub fn Lab.start(edit self, recipe: Recipe) {
 
 // Ends the run where it is, if there is one, and adds its row.
 pub fn Lab.stop(edit self) {
+  claim @world.has(old @world.crystal())
+  claim if old @run is some(stopped) {
+    @has_recorded(old self, stopped.ticks(), @world) and @world.is_all_at(20)
+  } else {
+    identical(self, old self)
+  }
+
   (some(run), some(before)) = (@run.take(), @before.take()) else return
   @world.set_heat(cold)
   @results.add(run.recipe, run.ticks(), before, Sample(@world.crystal()))
 }
 
 pub fn Lab.bring_back(edit self, sample: Sample) {
-  claim if old @run is not none { identical(self, old self) }
+  claim identical(@results, old @results)
+  claim if old @run is not none {
+    identical(self, old self)
+  } else {
+    @world.has(sample.crystal.value) and @world.is_all_at(20)
+  }
 
   if @run is none { @world.restore(sample.crystal.value) }
 }

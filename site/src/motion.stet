@@ -12,6 +12,7 @@ pub const most_turns = 90_000
 // `time_left` is measured in tries for each atom. It dips below zero when a step overruns, and the
 // next step makes that up.
 pub type Motion { dice: Dice, time_left: F64 = 0.0 }
+  claim -1.0 <= @time_left <= 0.0
 
 pub fn Motion.new(seed: u32) -> Motion { Motion { dice: Dice(seed) } }
 
@@ -43,7 +44,7 @@ pub fn Motion.step(
   tries: F64,
   allowed: Int = most_turns,
 ) -> Played {
-  require heat.size == dish.site_count
+  require heat.size == dish.site_count and tries >= 0.0
   claim every atom, home in old lattice.homes {
     if heat[home] <= hop.frozen { lattice.homes[atom] == home }
   }
@@ -55,6 +56,8 @@ pub fn Motion.step(
     is_as_left(now, old lattice) and is_hop(now, heat, atom, to)
   }
 
+  claim 0.0 <= result.ticks_left <= tries
+
   // Each of them wins a try, at the dish's own heat and with a roll of its own.
   claim never uses Lattice.move except [hop.attempt]
   claim before hop.attempt(heat: felt, roll: rolled) {
@@ -65,13 +68,14 @@ pub fn Motion.step(
   @time_left += tries
   for _ in 0..allowed {
     invariant is_as_left(lattice, old lattice)
+    invariant -1.0 <= @time_left <= tries
 
     // Every turn is drawn from among all the atoms that could use it.
     invariant restless.is_complete(lattice, heat)
 
     if @time_left <= 0.0 or restless.atoms.is_empty() { break }
     turns += 1
-    @time_left -= 1.0 / F64(restless.atoms.size)
+    @time_left = after_turn(@time_left, restless.atoms.size)
     pick = @dice.below(u16(restless.atoms.size * 6))
     (atom, direction) = (restless.atoms[pick / 6], pick % 6)
     from = lattice.homes[atom]
@@ -94,6 +98,13 @@ pub fn Motion.step(
   ticks_left = if restless.atoms.is_empty() { 0.0 } else { max(@time_left, 0.0) }
   @time_left = min(@time_left, 0.0)
   Played { hops, turns, ticks_left }
+}
+
+// The more atoms share the turns, the less time each turn takes.
+fn after_turn(time_left: F64, atoms: Size) -> F64 {
+  claim if time_left > 0.0 and atoms > 0 { -1.0 <= result <= time_left }
+
+  time_left - 1.0 / F64(atoms)
 }
 
 // A list with every atom that could hop, once each. It may have some that have since been buried.

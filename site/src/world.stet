@@ -61,12 +61,28 @@ pub fn World.load(edit self, specimen: Specimen) {
   @history = History(@lattice.bonds)
 }
 
+// Whether the world has just this crystal.
+pub spec fn World.has(self, crystal: Crystal) -> Bool {
+  identical(@lattice, crystal.lattice)
+    and identical(@bed, crystal.bed)
+    and @specimen == crystal.specimen
+    and @first_bonds == crystal.first_bonds
+}
+
+pub spec fn World.is_all_at(self, kelvin: Kelvin) -> Bool {
+  every other in @heat.kelvins { other == kelvin }
+}
+
 pub fn World.crystal(self) -> Crystal {
+  claim @has(result)
+
   Crystal { specimen: @specimen, lattice: @lattice, bed: @bed, first_bonds: @first_bonds }
 }
 
 // The atoms don't fly to their places, so that two crystals can be compared by flipping them.
 pub fn World.restore(edit self, crystal: Crystal) {
+  claim @has(crystal) and @is_all_at(20)
+
   (@specimen, @lattice, @bed) = (crystal.specimen, crystal.lattice, crystal.bed)
   @first_bonds = crystal.first_bonds
   @trips = trips.at_rest(@lattice)
@@ -123,6 +139,12 @@ pub fn World.set_heat(edit self, kelvin: Kelvin) { @heat = Heat(kelvin) }
 
 // A step in which a run sets the heat, in place of the oven and the flame.
 pub fn World.treat(edit self, edit run: Run, tries: F64) {
+  claim run.recipe == old run.recipe and @is_all_at(run.kelvin())
+  claim is_as_left(@lattice, old @lattice)
+  claim before Lattice.move(now, _, _) { is_as_left(now, old @lattice) }
+  claim never uses Lattice.move except [Run.step]
+  claim @has(Crystal { ..old @crystal(), lattice: @lattice })
+
   run.step(edit @motion, edit @lattice, tries)
   @set_heat(run.kelvin())
   @end_step(tries)
