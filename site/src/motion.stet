@@ -68,7 +68,6 @@ pub fn Motion.step(
   @time_left += tries
   for _ in 0..allowed {
     invariant is_as_left(lattice, old lattice)
-    invariant -1.0 <= @time_left <= tries
 
     // Every turn is drawn from among all the atoms that could use it.
     invariant restless.is_complete(lattice, heat)

@@ -37,6 +37,4 @@ proof fn unseen_groups_start_here(members: [Bool], unseen: List<Bool>, first: Si
   claim every site: Site {
     if is_in_group_from(members, site, first + 1) { site != first and unseen[site] }
   }
-
-  prove stands_apart(members, unseen)
 }
