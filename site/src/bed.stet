@@ -30,6 +30,12 @@ pub fn Bed.spares(self, lattice: Lattice) -> List<Site> {
   dish.sites_where(site => lattice.occupants[site] is some(atom) and @is_spare(atom, site))
 }
 
+// Whether two beds have the same sites and the same spare atoms.
+pub fn Bed.looks_like(self, other: Bed, lattice: Lattice) -> Bool {
+  dish.sites_where(site => @has(site) != other.has(site)).is_empty()
+    and @spares(lattice) == other.spares(lattice)
+}
+
 // A chip has landed at `home`.
 pub fn Bed.add_chip(edit self, atom: Atom, home: Site) {
   @is_heap[home] = true
