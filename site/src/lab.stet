@@ -3,6 +3,7 @@
 import ./heat { Flame, cold }
 import ./hop { Kelvin }
 import ./lattice { Lattice }
+import ./press { Press }
 import ./recipe { Recipe }
 import ./results { Results, Sample }
 import ./run { Run }
@@ -10,12 +11,15 @@ import ./specimens { Specimen }
 import ./tools { Stroke, Tool }
 import ./world { World }
 
-// `before` is the crystal that the present run began with.
+// `before` is the crystal that the present run began with. `press` is the press of a tool that's
+// under way, and `last_press` is the finished one that Undo would take back.
 pub type Lab {
   pub readonly world: World,
   pub readonly run: Run? = none,
   before: Sample? = none,
   pub readonly results: Results = Results(),
+  pub readonly press: Press? = none,
+  last_press: Press? = none,
 }
   claim (@before is none) == (@run is none)
   // During a run, the whole dish is at the run's temperature.
@@ -48,15 +52,52 @@ pub fn Lab.load(edit self, specimen: Specimen) {
   }
 
   @stop()
+  @forget_presses()
   @world.load(specimen)
+}
+
+// Does nothing if a press is under way already. Warming isn't undone, so it doesn't count as one.
+pub fn Lab.begin_press(edit self, tool: Tool) {
+  if @run is none and @press is none and tool != :warm { @press = Press(@world.bed) }
 }
 
 pub fn Lab.apply(edit self, tool: Tool, stroke: Stroke) {
   claim if old @run is not none { identical(self, old self) }
   claim identical(@results, old @results)
 
-  if @run is none { @world.apply(tool, stroke) }
+  if @run is not none { return }
+  @begin_press(tool)
+  homes = @world.lattice.homes
+  @world.apply(tool, stroke)
+  if edit @press is some(press) { press.add_stroke(homes, @world.lattice) }
 }
+
+// A press that moved no atom never takes the place of one that did. Otherwise it's kept if it
+// changed the bed, as Build does by drawing over spare atoms.
+pub fn Lab.end_press(edit self) {
+  ended = @press.take() else return
+  if not ended.has_moved_atoms() {
+    if @last_press is some(last) and last.has_moved_atoms() { return }
+    if not ended.can_take_back(@world.lattice, @world.bed) { return }
+  }
+
+  @last_press = ended
+}
+
+pub fn Lab.can_undo(self) -> Bool {
+  @press is not none
+    or (@last_press is some(last) and last.can_take_back(@world.lattice, @world.bed))
+}
+
+// Takes back the press that's under way, or else the last one.
+pub fn Lab.undo(edit self) {
+  if not @can_undo() { return }
+  undone = @press.take() else @last_press.take() else return
+  @world.take_back(undone)
+  if undone.has_moved_atoms() { @last_press = none }
+}
+
+fn Lab.forget_presses(edit self) { (@press, @last_press) = (none, none) }
 
 pub fn Lab.step(edit self, oven: Kelvin, flame: Flame?, tries: F64) {
   // The oven and the flame have no part in a run, and it only ends by itself when its ticks are
@@ -89,6 +130,7 @@ pub fn Lab.start(edit self, recipe: Recipe) {
   }
 
   if @run is not none { return }
+  @forget_presses()
   @world.set_heat(recipe.kelvin)
   (@run, @before) = (Run(recipe), Sample(@world.crystal()))
 }
@@ -115,5 +157,7 @@ pub fn Lab.bring_back(edit self, sample: Sample) {
     @world.has(sample.crystal.value) and @world.is_all_at(20)
   }
 
-  if @run is none { @world.restore(sample.crystal.value) }
+  if @run is not none { return }
+  @forget_presses()
+  @world.restore(sample.crystal.value)
 }

@@ -1,4 +1,5 @@
-import shading { vec2 }
+import shading { Vec2, vec2 }
+import ./dish
 import ./figures { Figures }
 import ./helpers { recount }
 import ./history { History }
@@ -185,4 +186,173 @@ test "the rows keep just what the latest six runs began and ended with, whatever
         == (recount(first.lattice), recount(last.lattice))
     }
   }
+}
+
+// One drag along a row, in some equal moves, with the button still down.
+fn Lab.drag(edit self, tool: Tool, row: Int, from_x: F32 = 2, to_x: F32 = 126, moves: Int = 1) {
+  var from = vec2(from_x, F32(row) * plane.row_height)
+  for k in 0..=moves {
+    to = vec2(from_x + (to_x - from_x) * F32(k) / F32(moves), from.y)
+    @apply(tool, Stroke { from, to, radius: tool.radius })
+    from = to
+  }
+}
+
+fn Lab.make_punch(edit self) {
+  @apply(:punch, punch)
+  @end_press()
+}
+
+fn Lab.spare_count(self) -> Int { @world.bed.spares(@world.lattice).size }
+
+test "one Undo takes back a whole drag, with the heap and the mark that it raised" {
+  var lab = Lab(1)
+  for row in [14, 20, 26] {
+    lab.drag(:carve, row)
+    lab.end_press()
+  }
+
+  heaped = lab.seen()
+  expect dish.row(heaped.bed.spares(heaped.lattice)[0]) < 76
+  lab.drag(:carve, 32, moves: 20)
+  lab.end_press()
+  expect not lab.world.bed.looks_like(heaped.bed, heaped.lattice)
+
+  lab.undo()
+  expect lab.seen() == heaped and not lab.can_undo()
+}
+
+test "Undo fills a punched hole, and keeps the healing, the heat and the chart" {
+  var lab = Lab(1)
+  lab.make_punch()
+  punched = lab.world.lattice
+  flame = Flame { at: vec2(32, 46 * plane.row_height), radius: 10, kelvin: 800 }
+  for _ in 0..180 { lab.step(cold, flame, fast_pace) }
+  warmed = copy lab.world
+  expect warmed.lattice.bonds > punched.bonds
+
+  lab.undo()
+  expect lab.world.lattice.bonds == warmed.lattice.bonds + 36 and lab.spare_count() == 577
+  expect recount(lab.world.lattice).holes == recount(warmed.lattice).holes - 1
+  expect lab.world.heat == warmed.heat and lab.world.history == warmed.history
+  for atom, home in Lab(1).world.lattice.homes {
+    expect lab.world.lattice.homes[atom]
+      == if punched.homes[atom] == home { warmed.lattice.homes[atom] } else { home }
+  }
+}
+
+test "Build over spare atoms moves none, and is undone by itself or with the press before it" {
+  follows_punch = each(false, true)
+  var lab = Lab(1)
+  if follows_punch { lab.make_punch() }
+  fresh = Lab(1).seen()
+  lab.drag(:build, 87, from_x: 10, to_x: 30)
+  lab.end_press()
+  first = lab.seen()
+  lab.drag(:build, 87, from_x: 100, to_x: 120)
+  lab.end_press()
+  expect lab.world.lattice == first.lattice and lab.spare_count() < 577
+
+  lab.undo()
+  expect lab.seen() == (if follows_punch { fresh } else { first }) and not lab.can_undo()
+}
+
+test "Undo during a press takes back just that one, which uses the step up if it moved an atom" {
+  (row, moves_atoms) = each((20, true), (4, false))
+  var lab = Lab(1)
+  lab.make_punch()
+  punched = lab.seen()
+  lab.drag(:carve, row)
+  lab.undo()
+  expect lab.seen() == punched and lab.can_undo() == not moves_atoms
+}
+
+type Across = Int where 0 <= it <= 128
+type Height = Int where 0 <= it <= 77
+data Path { tool: Tool, start: (Across, Height), turns: [(Across, Height); 3], is_wide: Bool }
+
+fn place(at: (Across, Height)) -> Vec2 { vec2(F32(at.0), F32(77 - at.1)) }
+
+fn Path.strokes(self) -> List<Stroke> {
+  points = [place(@start)] + @turns.map(place)
+  radius = @tool.radius * (if @is_wide { 2 } else { 1 })
+  [0, 1, 2].map(k => Stroke { from: points[k], to: points[k + 1], radius })
+}
+
+// The plain model has the site that the press first took each atom from. With no warmth, every one
+// of them goes back.
+test "Undo puts back every atom that it can and moves no other, whatever hops during or since" (
+  specimen: Specimen,
+  earlier: Path,
+  path: Path,
+  warms_during: Bool,
+  warms_since: Bool,
+  lets_go: Bool,
+) {
+  set_time_limit(3m)
+  var lab = Lab(1), origins = Map<Int, dish.Site>()
+  lab.load(specimen)
+  for stroke in earlier.strokes() { lab.apply(earlier.tool, stroke) }
+  lab.end_press()
+
+  first = lab.seen()
+  for stroke in path.strokes() {
+    homes = lab.world.lattice.homes
+    lab.apply(path.tool, stroke)
+    for atom, home in homes {
+      if lab.world.lattice.homes[atom] != home { _ = origins.get_or_insert(atom, home) }
+    }
+
+    lab.step(if warms_during { 2400 } else { cold }, none, 5.0)
+  }
+
+  if origins.size == 0 { return }
+  if lets_go { lab.end_press() }
+  for _ in 0..3 {
+    lab.step(if warms_since { 2400 } else { cold }, none, 5.0)
+  }
+
+  was = lab.seen()
+  lab.undo()
+  now = lab.seen()
+  if not warms_during and not warms_since { expect now == first }
+  var stranded = Set<dish.Site>()
+  for atom, home in now.lattice.homes {
+    origin = origins.get(atom) else was.lattice.homes[atom]
+    is_chip = home != origin and was.bed.is_spare(atom, home)
+    if home != origin {
+      expect home == was.lattice.homes[atom] and now.lattice.has_atom(origin)
+    }
+
+    if is_chip { stranded.add(home) }
+    expect now.bed.is_drawn[atom] == (first.bed.is_drawn[atom] and not is_chip)
+  }
+
+  expect dish.sites_where(site => now.bed.has(site))
+    == dish.sites_where(site => first.bed.has(site) or stranded.has(site))
+  lab.undo()
+  expect lab.seen() == now and not lab.can_undo()
+}
+
+test "a new specimen, a run, Before and After leave nothing to undo, even during a press" {
+  (deed, lets_go) = (each(Deed.choose(:slab), Deed.start, Deed.recall(0, false)), each(true, false))
+  var lab = Lab(1)
+  lab.start(quench)
+  lab.stop()
+  lab.make_punch()
+  lab.drag(:carve, 20)
+  if lets_go { lab.end_press() }
+  expect lab.can_undo()
+  match deed {
+    :choose(specimen) => lab.load(specimen)
+    :start => lab.start(quench)
+    else => lab.bring_back(lab.latest().before)
+  }
+
+  expect not lab.can_undo()
+  lab.stop()
+  lab.end_press()
+  left = copy lab
+  lab.undo()
+  expect lab == left and not lab.can_undo()
 }

@@ -7,6 +7,7 @@ import ./history { History }
 import ./hop { Kelvin }
 import ./lattice { Lattice }
 import ./motion { Motion, is_as_left, is_hop }
+import ./press { Press }
 import ./run { Run }
 import ./specimens { Specimen }
 import ./tools { Stroke, Tool }
@@ -106,6 +107,11 @@ pub fn World.apply(edit self, tool: Tool, stroke: Stroke) {
   claim tool.has_updated(old @bed, @bed, stroke, old @lattice, @lattice)
 
   tool.apply(edit @lattice, edit @bed, stroke, edit @dice)
+  trips.launch(edit @trips, @lattice)
+}
+
+pub fn World.take_back(edit self, press: Press) {
+  press.take_back(edit @lattice, edit @bed)
   trips.launch(edit @trips, @lattice)
 }
 
