@@ -21,16 +21,15 @@ aside h2, aside dt, .treatment h2, .results :is(h2, th), .help h3, .odds dt { ma
 
 main { grid-area: main; display: flex; flex-direction: column; overflow-y: auto; }
 .stage { position: relative; flex: 1; min-height: min(100dvh - 10rem, 32vw, 24rem); margin: 0.4rem 0.75rem; }
-.zoom { position: absolute; top: 0; right: 0; width: 8rem; height: 3rem; pointer-events: none; }
-.zoom > * { pointer-events: auto; }
 canvas { position: absolute; inset: 0; width: 100%; height: 100%; border-radius: var(--radius); touch-action: none; cursor: crosshair; }
 .locked canvas { cursor: not-allowed; }
-#keys-hint { display: none; position: absolute; top: 0.25rem; left: 0.25rem; max-width: calc(100% - 8rem); margin: 0; padding: 0.2rem 0.6rem; border-radius: var(--radius); background: #0f1526; pointer-events: none; }
+#keys-hint { display: none; position: absolute; top: 0.25rem; left: 0.25rem; max-width: calc(100% - 0.5rem); margin: 0; padding: 0.2rem 0.6rem; border-radius: var(--radius); background: #0f1526; pointer-events: none; }
 canvas:focus-visible + #keys-hint { display: block; }
 .stage [role=alert] { position: absolute; inset: 45% 0 auto; text-align: center; }
 
-.toolbar { display: grid; justify-items: center; gap: 0.4rem; padding: 0 1rem 0.4rem; }
-.toolbar p { margin: 0; color: var(--faint); text-align: center; }
+.toolbar { display: flex; flex-wrap: wrap; align-items: center; justify-content: center; gap: 0.4rem 0.75rem; padding: 0 1rem 0.4rem; }
+.zoom > * { position: static; }
+.toolbar p { flex-basis: 100%; margin: 0; color: var(--faint); text-align: center; }
 #spare { white-space: nowrap; font-weight: 600; font-variant-numeric: tabular-nums; color: #e6ebf7; }
 .choices { display: flex; flex-wrap: wrap; justify-content: center; gap: 0.25rem; }
 .choices [aria-pressed=true] { color: #07090f; background: #5ff0d2; }
@@ -102,11 +101,6 @@ aside .choices button { flex: 1; }
 .odds { display: flex; flex-wrap: wrap; justify-content: space-between; gap: 0.5rem 1rem; margin: 0; }
 .odds dt { letter-spacing: 0; text-transform: none; font-size: 0.85rem; font-weight: 400; }
 .odds dd { margin: 0; font-size: 1.2rem; color: #5ff0d2; }
-
-/* Where there's room, the zoom buttons go beside the tools, and cover none of the dish. */
-@media (min-width: 1150px) {
-  .zoom { top: 100%; }
-}
 
 /* On a phone, the readings go under the dish, and the page scrolls. A swipe on the dish works the
    tool, so the dish mustn't fill the screen. */

@@ -1002,19 +1002,18 @@ test "a phone on its side shows the whole dish at once" {
   expect tab.bounding_box(css("canvas")).height < 375.0
 }
 
-test "a pinch whose second finger lands beside the zoom buttons punches no hole" {
+test "a pinch whose second finger lands in the canvas's top right corner punches no hole" {
   set_time_limit(6m)
   tab = open_page_with(:punch)
-  tab.resize(1100, 680)  // In a wider window, the buttons are off the dish.
+  tab.resize(1100, 680)
   wait(50ms)
-  (canvas, button) = (tab.bounding_box(css("canvas")), tab.bounding_box("Zoom in"))
   land(tab, 72.0, 42)
-  tab.finger_down(css(".stage"), button.x - canvas.x - 10.0, 44.0, finger: 2)
+  tab.finger_down(css(".stage"), tab.bounding_box(css("canvas")).width - 24.0, 24.0, finger: 2)
   tab.finger_up(finger: 1)
   expect figure(tab, "bonds") == 13_569
 }
 
-test "in any window, there's room to scroll past the canvas, and only buttons cover it" {
+test "in any window, there's room to scroll past the canvas, and nothing covers it" {
   set_time_limit(6m)
   tab = open_tab("/")
   for (width, height) in [(320, 568), (568, 280), (760, 360), (761, 360), (760, 600), (1100, 680)] {
@@ -1022,12 +1021,13 @@ test "in any window, there's room to scroll past the canvas, and only buttons co
     canvas = tab.bounding_box(css("canvas"))
     expect canvas.height < 0.85 * F64(height)
 
+    for button in ["Zoom in", "Zoom out", "Show all"] {
+      expect tab.bounding_box(button).y >= canvas.y + canvas.height
+    }
+
     // `point_at` fails if something else is in the way.
-    button = tab.bounding_box("Zoom in")
-    (left, bottom) = (button.x - canvas.x - 3.0, button.y + button.height - canvas.y + 3.0)
-    for x in [6.0, left] { tab.point_at(css("canvas"), x, 6.0) }
-    for x in [6.0, left, canvas.width - 6.0] {
-      for y in [bottom, canvas.height - 6.0] { tab.point_at(css("canvas"), x, y) }
+    for x in [6.0, canvas.width - 96.0, canvas.width - 24.0, canvas.width - 6.0] {
+      for y in [6.0, 24.0, canvas.height - 6.0] { tab.point_at(css("canvas"), x, y) }
     }
   }
 }

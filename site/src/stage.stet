@@ -151,8 +151,6 @@ fn lose_focus() {
 }
 
 pub view Stage() {
-  live scale = @shown.zoom.scale
-
   <div class="stage" class.locked={bench.is_running}>
     <canvas
       role="application"
@@ -174,13 +172,18 @@ pub view Stage() {
     <p id="keys-hint">
       "Arrows move the ring. Hold Space to use the tool. Shift and arrows move the view."
     </p>
-    <div class="zoom">
-      <buttons.Buttons
-        can_zoom_in={@scale < viewport.most_zoom}
-        can_zoom_out={@scale > 1.0}
-        on.zoom={zoom_by(value)}
-      />
-    </div>
     if @has_gpu == false { <p role="alert">"This page needs WebGPU."</p> }
+  </div>
+}
+
+pub view ZoomButtons() {
+  live scale = @shown.zoom.scale
+
+  <div class="zoom">
+    <buttons.Buttons
+      can_zoom_in={@scale < viewport.most_zoom}
+      can_zoom_out={@scale > 1.0}
+      on.zoom={zoom_by(value)}
+    />
   </div>
 }

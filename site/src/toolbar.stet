@@ -1,6 +1,7 @@
 // The row of tools under the dish.
 import icons { Icon }
 import ./bench
+import ./stage { ZoomButtons }
 import ./tools { Tool }
 
 pub view Toolbar() {
@@ -18,6 +19,7 @@ pub view Toolbar() {
         </button>
       }
     </div>
+    <ZoomButtons/>
     <p id="tool-hint">
       if bench.is_running {
         "A run locks the tools, flame, oven and recipe."
