@@ -27,7 +27,9 @@ canvas { position: absolute; inset: 0; width: 100%; height: 100%; border-radius:
 canvas:focus-visible + #keys-hint { display: block; }
 .stage [role=alert] { position: absolute; inset: 45% 0 auto; text-align: center; }
 
-.toolbar { display: flex; flex-wrap: wrap; align-items: center; justify-content: center; gap: 0.4rem 0.75rem; padding: 0 1rem 0.4rem; }
+.toolbar { display: flex; flex-wrap: wrap; align-items: center; justify-content: center; gap: 0.4rem 0.75rem; padding: 0 0.5rem 0.4rem; }
+.toolbar .choices { gap: 0; }
+:where(.toolbar) .choices button, .undo { padding-inline: 0.5rem; }
 .zoom > * { position: static; }
 .toolbar p { flex-basis: 100%; margin: 0; color: var(--faint); text-align: center; }
 #spare { white-space: nowrap; font-weight: 600; font-variant-numeric: tabular-nums; color: #e6ebf7; }

@@ -14,8 +14,14 @@ import ./treatment { Treatment }
 import ./viewport { Viewport }
 import ./world { World }
 
-// Whatever any handler or task does, only a hop, a tool or a new specimen moves an atom.
-claim never uses Lattice.move except [World.step, World.treat, World.apply, World.load]
+// Whatever any handler or task does, only a hop, a tool, Undo or a new specimen moves an atom.
+claim never uses Lattice.move except [
+  World.step,
+  World.treat,
+  World.apply,
+  World.take_back,
+  World.load,
+]
 
 // Only Before and After swap the whole crystal for another.
 claim never uses World.restore except [bench.bring_back]

@@ -1378,3 +1378,238 @@ test "in any window, starting or ending a run leaves the dish's size alone, and 
     }
   }
 }
+
+fn can_undo(tab: BrowserTab) -> Bool { tab.attribute("Undo", "aria-disabled") != "true" }
+
+// The page counts the spare atoms only while Build is the tool, which it then stays.
+fn expect_crystal(tab: BrowserTab, figures: (Int, Int, Int), spares: Int) {
+  tab.press("6")
+  expect figures_on(tab) == figures and spare(tab) == "{spares} spare atoms."
+}
+
+fn expect_fresh(tab: BrowserTab) {
+  expect_crystal(tab, (13_569, 3, 2), 577)
+  expect tab.texts(css("#change")) == ["+0"]
+}
+
+fn expect_punched(tab: BrowserTab) { expect_crystal(tab, (13_533, 4, 2), 650) }
+
+fn open_punched_page() -> BrowserTab {
+  tab = open_page_with(:punch)
+  expect not can_undo(tab)
+  tab.type("Tool size", "90")
+  drag(tab, 72.0, 72.0, 42)
+  tab
+}
+
+test "Undo takes back a punch, by its button or its keys, and while paused" {
+  set_time_limit(6m)
+  tab = open_page()
+  tab.type("Tool size", "90")
+  for way in ["Undo", "ctrl+z", "meta+z", "paused"] {
+    expect not can_undo(tab)
+    if way == "paused" { tab.click("Pause") }
+    tab.click("Punch")
+    drag(tab, 72.0, 72.0, 42)
+    expect_punched(tab)
+    expect can_undo(tab)
+    if way.ends_with("+z") { tab.press(way) } else { tab.click("Undo") }
+    expect_fresh(tab)
+  }
+
+  expect not can_undo(tab) and tab.is_focused("Undo")
+  run_for(tab, 1s)
+  look(tab)
+  expect seen_at(tab, 72.0, 42) == "indigo"
+}
+
+test "there's one step of Undo, and no redo" {
+  set_time_limit(6m)
+  tab = open_punched_page()
+  drag(tab, 72.0, 72.0, 22)
+  tab.press_in("Temperature", "ctrl+z")
+  tab.focus("Undo")
+  expect_punched(tab)
+  punched = readings(tab)
+  for key in ["ctrl+z", "ctrl+shift+z", "enter"] {
+    tab.press(key)
+    expect readings(tab) == punched and not can_undo(tab)
+  }
+
+  run_for(tab, 1s)
+  look(tab)
+  expect seen_at(tab, 72.0, 42) == "empty" and seen_at(tab, 72.0, 22) == "indigo"
+}
+
+test "a drag of twenty moves is undone at once" {
+  set_time_limit(6m)
+  tab = open_page_with(:carve)
+  for row in [14, 20, 26] { drag(tab, 2.0, 126.0, row) }
+  tab.click("Build")
+  heaped = (readings(tab), spare(tab))
+  tab.click("Carve")
+  point_at(tab, 2.0, 32)
+  tab.pointer_down()
+  for k in 1..=20 { point_at(tab, 2.0 + 6.2 * F64(k), 32) }
+  tab.pointer_up()
+  tab.click("Build")
+  expect spare(tab) != heaped.1
+  tab.click("Undo")
+  expect (readings(tab), spare(tab)) == heaped
+}
+
+test "Undo takes back a line of Build, and a second of Pepper" {
+  set_time_limit(6m)
+  tab = open_page_with(:build)
+  drag(tab, 10.0, 60.0, 4)
+  expect figure(tab, "pieces") == 3
+  tab.click("Undo")
+  expect_fresh(tab)
+
+  tab.click("Pepper")
+  point_at(tab, 72.0, 42)
+  tab.pointer_down()
+  wait(1s)
+  tab.pointer_up()
+  expect figure(tab, "change") < -100
+  tab.click("Undo")
+  expect_fresh(tab)
+}
+
+test "Undo fills a punched hole, and keeps the healing that came after it" {
+  set_time_limit(6m)
+  tab = open_punched_page()
+  tab.click("Warm")
+  point_at(tab, 32.0, 46)
+  tab.pointer_down()
+  wait(3s)
+  tab.pointer_up()
+  wait(3s)
+  (bonds, holes, pieces) = figures_on(tab)
+  chart = tab.attribute(css(".chart polyline"), "points")
+  expect bonds > 13_533
+  tab.click("Undo")
+  expect_crystal(tab, (bonds + 36, holes - 1, pieces), 577)
+  expect tab.attribute(css(".chart polyline"), "points") == chart
+}
+
+test "neither a punch of empty space nor a pinch uses up the step, and the view stays" {
+  set_time_limit(6m)
+  tab = open_punched_page()
+  drag(tab, 64.0, 64.0, 6)
+  land(tab, 40.0, 50)
+  wait(100ms)
+  spread(tab, 40.0, 50)
+  for finger in [1, 2] { tab.finger_up(finger: finger) }
+  tab.click("Undo")
+  expect_fresh(tab)
+  expect tab.is_enabled("Zoom out")
+}
+
+test "Undo during a drag ends it and takes it back, and the next one carves as usual" {
+  set_time_limit(6m)
+  tab = open_page_with(:carve)
+  point_at(tab, 2.0, 20)
+  tab.pointer_down()
+  point_at(tab, 64.0, 20)
+  expect figure(tab, "change") < 0
+  tab.press("ctrl+z")
+  point_at(tab, 126.0, 20)
+  tab.pointer_up()
+  expect not can_undo(tab)
+  expect_fresh(tab)
+
+  tab.click("Carve")
+  drag(tab, 2.0, 126.0, 20)
+  expect figure(tab, "change") < 0 and can_undo(tab)
+}
+
+test "Undo ends a press of Space, but not a press of Warm" {
+  set_time_limit(6m)
+  tab = open_page_with(:pepper)
+  tab.press_in(css("canvas"), "right")
+  tab.key_down("space")
+  wait(100ms)
+  expect figure(tab, "change") < 0
+  tab.press("ctrl+z")
+  tab.key_repeat("space")
+  wait(100ms)
+  tab.key_up("space")
+  expect_fresh(tab)
+
+  tab.click("Punch")
+  drag(tab, 72.0, 72.0, 42)
+  tab.click("Warm")
+  point_at(tab, 47.0, 37)
+  tab.pointer_down()
+  tab.press("ctrl+z")
+  expect figures_on(tab) == (13_569, 3, 2)
+  wait(1s)
+  expect figure(tab, "change") > 15 and not can_undo(tab)
+}
+
+test "Undo drops a finger's waiting work, and leaves the press before it alone" {
+  set_time_limit(6m)
+  tab = open_punched_page()
+  tab.click(each("Punch", "Carve", "Pepper"))
+  land(tab, 72.0, 22)
+  wait(100ms)
+  for key in ["ctrl", "z"] { tab.key_down(key) }
+  tab.key_repeat("z")
+  for key in ["z", "ctrl"] { tab.key_up(key) }
+  wait(300ms)
+  slide(tab, 60.0, 22)
+  tab.finger_up()
+  expect_punched(tab)
+  tab.click("Undo")
+  expect_fresh(tab)
+}
+
+test "Run, Before and a new specimen leave nothing to undo" {
+  set_time_limit(6m)
+  tab = open_punched_page()
+  for button in ["Pause", "Run", "Stop"] { tab.click(button) }
+  expect not can_undo(tab)
+  tab.press("ctrl+z")
+  expect_punched(tab)
+
+  tab.click("Carve")
+  for (button, figures) in [
+    ("Before run 1", (13_533, 4, 2)),
+    ("After run 1", (13_533, 4, 2)),
+    ("Wires", (12_557, 6, 2)),
+    ("r", (12_557, 6, 2)),
+  ] {
+    drag(tab, 64.0, 70.0, 87)
+    expect can_undo(tab)
+    if button == "r" { tab.press(button) } else { tab.click(button) }
+    expect not can_undo(tab)
+    tab.press("ctrl+z")
+    expect figures_on(tab) == figures
+  }
+}
+
+test "the help lists Undo's keys" {
+  tab = open_tab("/")
+  tab.click("How it works")
+  expect tab.has_text(css(".shortcuts"), "Undo")
+  expect tab.texts(css(".shortcuts kbd kbd")).join(" ").contains("Ctrl Z")
+}
+
+test "Undo is in sight with the dish, which keeps its size as it's used" {
+  set_time_limit(6m)
+  tab = open_page_with(:punch)
+  for (width, height) in [(320, 568), (390, 800), (761, 600), (1100, 680)] {
+    tab.resize(width, height)
+    wait(50ms)
+    window = BoundingBox { x: 0.0, y: 0.0, width: F64(width), height: F64(height) }
+    (canvas, button) = (tab.bounding_box(css("canvas")), tab.bounding_box("Undo"))
+    expect is_inside(canvas, window) and is_inside(button, window)
+    if width == 1100 { expect button.y == tab.bounding_box("Warm").y }
+
+    drag(tab, 72.0, 72.0, 42)
+    expect can_undo(tab) and tab.bounding_box(css("canvas")) == canvas
+    tab.click("Undo")
+    expect not can_undo(tab) and tab.bounding_box(css("canvas")) == canvas
+  }
+}

@@ -25,6 +25,7 @@ var roamer = Rover(vec2(32, 40), 1)
 var is_touring = true
 
 pub live is_running = @lab.run is not none
+pub live can_undo = @lab.can_undo()
 
 live radius = radius_of(@tool)
 pub live reach = @pointer.map(at => Ring { at, radius: @radius })
@@ -76,6 +77,15 @@ pub fn bring_back(sample: Sample) {
   @lab.bring_back(sample)
 }
 
+pub fn undo() {
+  if @lab.press is not none {
+    @is_pressed = false
+    @pending.cancel()
+  }
+
+  @lab.undo()
+}
+
 pub fn pick(choice: Tool) {
   if not @is_running { @tool = choice }
 }
@@ -83,6 +93,9 @@ pub fn pick(choice: Tool) {
 // A press that begins during a run leaves no work waiting, and isn't taken up when the run ends.
 pub fn press(point: Vec2) {
   settings.stop_roaming()
+
+  // A browser may never report that the last press was let go, as with Space while ⌘ is down.
+  @lab.end_press()
   (@pointer, @is_pressed) = (point, not @is_running)
   if @is_pressed { use_tool(point, point) }
 }
@@ -116,15 +129,21 @@ pub fn pass_time(now: F64) {
   catch_up()
 }
 
-pub fn leave() { (@pointer, @is_pressed) = (none, false) }
+pub fn leave() {
+  (@pointer, @is_pressed) = (none, false)
+  catch_up()
+}
 
 fn use_tool(from: Vec2, to: Vec2) {
+  // Undo has to know of a finger's press while all of its work is still waiting.
+  @lab.begin_press(@tool)
   @pending.add_stroke(Work { tool: @tool, stroke: Stroke { from, to, radius: @radius } })
   catch_up()
 }
 
 fn catch_up() {
   for work in @pending.take_strokes() { @lab.apply(work.tool, work.stroke) }
+  if not @is_pressed { @lab.end_press() }
 }
 
 fn flame_at(at: Vec2) -> Flame {

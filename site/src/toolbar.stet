@@ -19,6 +19,7 @@ pub view Toolbar() {
         </button>
       }
     </div>
+    <UndoButton/>
     <ZoomButtons/>
     <p id="tool-hint">
       if bench.is_running {
@@ -30,6 +31,13 @@ pub view Toolbar() {
       }
     </p>
   </div>
+}
+
+// A button that's disabled outright would drop the focus as soon as it was pressed.
+view UndoButton() {
+  <button class="undo" aria-disabled={not bench.can_undo} on.click={bench.undo()}>
+    <Icon name={icons.undo_2}/>"Undo"
+  </button>
 }
 
 // Both wordings are short, since a second line would resize the dish in the middle of a drag.
