@@ -1565,6 +1565,32 @@ test "Undo drops a finger's waiting work, and leaves the press before it alone" 
   expect_fresh(tab)
 }
 
+test "a tap on Undo takes back the press that another finger or the mouse is making, and no more" {
+  set_time_limit(6m)
+  tab = open_page_with(:carve)
+  land(tab, 72.0, 42)
+  wait(300ms)
+  expect figure(tab, "change") < 0
+  tab.finger_down("Undo", 10.0, 10.0, finger: 2)
+  tab.finger_up(finger: 2)
+  slide(tab, 60.0, 42)
+  tab.finger_up()
+  expect figures_on(tab) == (13_569, 3, 2) and tab.is_disabled("Zoom out")
+
+  // The mouse's press is in empty space, so the hole is still there to undo.
+  tab.click("Punch")
+  for by_key in [true, false] {
+    drag(tab, 72.0, 72.0, 42)
+    point_at(tab, 64.0, 6)
+    tab.pointer_down()
+    tab.tap("Undo")
+    tab.pointer_up()
+    expect figures_on(tab) == (13_533, 4, 2)
+    if by_key { tab.press_in("Undo", "enter") } else { tab.tap("Undo") }
+    expect figures_on(tab) == (13_569, 3, 2)
+  }
+}
+
 test "Run, Before and a new specimen leave nothing to undo" {
   set_time_limit(6m)
   tab = open_punched_page()

@@ -66,3 +66,16 @@ test "the mouse's flame doesn't wait for what's left of a finger's" {
   expect backlog.take_flame() == flame(2)
   expect backlog.take_flame() == flame(1)
 }
+
+test "cancelling a press drops its work, but not what's left of an earlier one's warming" {
+  var backlog = Backlog()
+  backlog.add_flame(flame(1))
+  backlog.finish()
+  backlog.hold(0.0)
+  backlog.add_stroke(work(2))
+  backlog.add_flame(flame(2))
+  backlog.cancel()
+  backlog.finish()
+  expect backlog.take_strokes() == []
+  expect backlog.take_flame() == flame(1) and backlog.take_flame() is none
+}

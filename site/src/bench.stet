@@ -16,7 +16,7 @@ pub var tool = Tool.warm
 
 // Where the pointer is on the plane, if it's over the canvas.
 var pointer: Vec2? = none
-var is_pressed = false
+pub var is_pressed = false
 var pending = Backlog()
 
 // It starts on the longest scratch.

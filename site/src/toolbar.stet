@@ -33,9 +33,28 @@ pub view Toolbar() {
   </div>
 }
 
-// A button that's disabled outright would drop the focus as soon as it was pressed.
+// A tap makes no click while another finger is on the dish, so during a press, lifting the finger
+// undoes. If a click does follow, as when it's the mouse that's on the dish, it mustn't undo again.
 view UndoButton() {
-  <button class="undo" aria-disabled={not bench.can_undo} on.click={bench.undo()}>
+  var has_undone = false
+
+  fn lift(event: PointerEvent) {
+    @has_undone = event.touch and bench.is_pressed
+    if @has_undone { bench.undo() }
+  }
+
+  fn click(event: PointerEvent) {
+    is_by_key = event.click_count == 0
+    if is_by_key or not @has_undone { bench.undo() }
+  }
+
+  // A button that's disabled outright would drop the focus as soon as it was pressed.
+  <button
+    class="undo"
+    aria-disabled={not bench.can_undo}
+    on.pointerup={lift(event)}
+    on.click={click(event)}
+  >
     <Icon name={icons.undo_2}/>"Undo"
   </button>
 }
