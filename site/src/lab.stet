@@ -1,5 +1,6 @@
 // The world, and the heat treatments that are run on it. The page reaches the world only through
 // this, so nothing can get at the crystal during a run.
+import ./dish { Site }
 import ./heat { Flame, cold }
 import ./hop { Kelvin }
 import ./lattice { Lattice }
@@ -24,6 +25,9 @@ pub type Lab {
   claim (@before is none) == (@run is none)
   // During a run, the whole dish is at the run's temperature.
   claim if @run is some(run) { @world.is_all_at(run.recipe.kelvin_at(run.ticks())) }
+  claim if @run is not none { @has_no_press() }
+
+spec fn Lab.has_no_press(self) -> Bool { @press is none and @last_press is none }
 
 // Whether the rows are those of `earlier`, and one more for the run that it had. That row has the
 // crystal that the run began with, and the one that `ended` has.
@@ -44,7 +48,7 @@ spec fn Lab.has_recorded(self, earlier: Lab, ticks: Int, ended: World) -> Bool {
 pub fn Lab.new(seed: u32) -> Lab { Lab { world: World(seed) } }
 
 pub fn Lab.load(edit self, specimen: Specimen) {
-  claim @run is none and @world.is_all_at(20)
+  claim @run is none and @world.is_all_at(20) and @has_no_press()
   claim if old @run is some(run) {
     @has_recorded(old self, run.ticks(), old @world)
   } else {
@@ -63,7 +67,20 @@ pub fn Lab.begin_press(edit self, tool: Tool) {
 
 pub fn Lab.apply(edit self, tool: Tool, stroke: Stroke) {
   claim if old @run is not none { identical(self, old self) }
-  claim identical(@results, old @results)
+  claim identical(@results, old @results) and identical(@last_press, old @last_press)
+
+  // The press notes each atom that a stroke moves, the first time, and no other.
+  claim if old @run is none and (tool != :warm or old @press is not none) {
+    earlier = (old @press) else Press(old @world.bed)
+    @press is some(press)
+      and identical(press.first_bed, earlier.first_bed)
+      and every atom, home in old @world.lattice.homes {
+        is_new = earlier.origins[atom] is none and @world.lattice.homes[atom] != home
+        press.origins[atom] == if is_new { some(home) } else { earlier.origins[atom] }
+      }
+  } else {
+    @press is none
+  }
 
   if @run is not none { return }
   @begin_press(tool)
@@ -75,6 +92,13 @@ pub fn Lab.apply(edit self, tool: Tool, stroke: Stroke) {
 // A press that moved no atom never takes the place of one that did. Otherwise it's kept if it
 // changed the bed, as Build does by drawing over spare atoms.
 pub fn Lab.end_press(edit self) {
+  claim identical(self, Lab { ..old self, press: none, last_press: @last_press })
+  claim if old @press is some(ended) and ended.has_moved_atoms() {
+    identical(@last_press, old @press)
+  } else if old @press is none or (old @last_press is some(last) and last.has_moved_atoms()) {
+    identical(@last_press, old @last_press)
+  }
+
   ended = @press.take() else return
   if not ended.has_moved_atoms() {
     if @last_press is some(last) and last.has_moved_atoms() { return }
@@ -91,10 +115,59 @@ pub fn Lab.can_undo(self) -> Bool {
 
 // Takes back the press that's under way, or else the last one.
 pub fn Lab.undo(edit self) {
+  spec before = old @world
+  spec latest = if old @press is not none { old @press } else { old @last_press }
+  claim identical(@results, old @results) and @run == old @run
+  claim identical(@world.heat, before.heat) and identical(@world.history, before.history)
+  claim if old @can_undo() and latest is some(undone) {
+    undone.has_sent_back(before.lattice, @world.lattice)
+      and undone.has_reset(before.bed, @world.bed, @world.lattice)
+      and if undone.has_moved_atoms() { @has_no_press() }
+  } else {
+    identical(self, old self)
+  }
+
   if not @can_undo() { return }
   undone = @press.take() else @last_press.take() else return
   @world.take_back(undone)
   if undone.has_moved_atoms() { @last_press = none }
+}
+
+// This is here for its claim, that any press and then Undo leave the crystal as it was, if no atom
+// hops. A press that moved none isn't let go, since Undo would then take back the one before it.
+pub fn Lab.after_slip(self, tool: Tool, strokes: [Stroke], lets_go: Bool) -> Lab {
+  require @run is none and @press is none and tool != :warm
+  claim result.world.has(@world.crystal())
+
+  var lab = copy self
+  lab.begin_press(tool)
+  for stroke in strokes {
+    invariant lab.run is none
+      and lab.world.specimen == @world.specimen
+      and lab.world.first_bonds == @world.first_bonds
+    invariant lab.press is some(press)
+      and identical(press.first_bed, @world.bed)
+      and every atom, home in @world.lattice.homes { press.goal(lab.world.lattice, atom) == home }
+
+    lab.apply(tool, stroke)
+  }
+
+  prove lab.press is some(press) and press.is_unobstructed(lab.world.lattice)
+  if lets_go and lab.world.lattice.homes != @world.lattice.homes {
+    prove lab.press is some(press) and press.has_moved_atoms()
+    spec made = lab.press
+    lab.end_press()
+    prove identical(lab.last_press, made)
+  }
+
+  lab.undo()
+  prove lab.world.lattice.homes == @world.lattice.homes
+  prove every site: Site {
+    lab.world.lattice.occupants[site] == @world.lattice.occupants[site]
+  }
+
+  prove lab.world.lattice.occupants == @world.lattice.occupants
+  lab
 }
 
 fn Lab.forget_presses(edit self) { (@press, @last_press) = (none, none) }
@@ -105,6 +178,9 @@ pub fn Lab.step(edit self, oven: Kelvin, flame: Flame?, tries: F64) {
   claim if old @run is not none { World.step never called }
   claim never uses Lattice.move except [World.step, World.treat]
   claim if @run is some(run) { not run.is_over() }
+
+  // Warming doesn't use up the step of Undo.
+  claim identical(@press, old @press) and identical(@last_press, old @last_press)
   claim if old @run is some(run) and @run is none {
     @has_recorded(old self, run.recipe.total(), @world) and @world.is_all_at(20)
   } else {
@@ -154,7 +230,7 @@ pub fn Lab.bring_back(edit self, sample: Sample) {
   claim if old @run is not none {
     identical(self, old self)
   } else {
-    @world.has(sample.crystal.value) and @world.is_all_at(20)
+    @world.has(sample.crystal.value) and @world.is_all_at(20) and @has_no_press()
   }
 
   if @run is not none { return }

@@ -111,6 +111,11 @@ pub fn World.apply(edit self, tool: Tool, stroke: Stroke) {
 }
 
 pub fn World.take_back(edit self, press: Press) {
+  claim press.has_sent_back(old @lattice, @lattice) and press.has_reset(old @bed, @bed, @lattice)
+
+  // It isn't a rewind, so the heat, the chart and all the rest stay.
+  claim identical(self, World { ..old self, lattice: @lattice, bed: @bed, trips: @trips })
+
   press.take_back(edit @lattice, edit @bed)
   trips.launch(edit @trips, @lattice)
 }
