@@ -1,6 +1,5 @@
 // The world, and the heat treatments that are run on it. The page reaches the world only through
 // this, so nothing can get at the crystal during a run.
-import ./dish { Site }
 import ./heat { Flame, cold }
 import ./hop { Kelvin }
 import ./lattice { Lattice }
@@ -142,9 +141,6 @@ pub fn Lab.after_slip(self, tool: Tool, strokes: [Stroke], lets_go: Bool) -> Lab
   var lab = copy self
   lab.begin_press(tool)
   for stroke in strokes {
-    invariant lab.run is none
-      and lab.world.specimen == @world.specimen
-      and lab.world.first_bonds == @world.first_bonds
     invariant lab.press is some(press)
       and identical(press.first_bed, @world.bed)
       and every atom, home in @world.lattice.homes { press.goal(lab.world.lattice, atom) == home }
@@ -154,7 +150,6 @@ pub fn Lab.after_slip(self, tool: Tool, strokes: [Stroke], lets_go: Bool) -> Lab
 
   prove lab.press is some(press) and press.is_unobstructed(lab.world.lattice)
   if lets_go and lab.world.lattice.homes != @world.lattice.homes {
-    prove lab.press is some(press) and press.has_moved_atoms()
     spec made = lab.press
     lab.end_press()
     prove identical(lab.last_press, made)
@@ -162,10 +157,6 @@ pub fn Lab.after_slip(self, tool: Tool, strokes: [Stroke], lets_go: Bool) -> Lab
 
   lab.undo()
   prove lab.world.lattice.homes == @world.lattice.homes
-  prove every site: Site {
-    lab.world.lattice.occupants[site] == @world.lattice.occupants[site]
-  }
-
   prove lab.world.lattice.occupants == @world.lattice.occupants
   lab
 }

@@ -1,4 +1,5 @@
 import shading { Vec2, vec2 }
+import ./dish
 import ./figures { Figures }
 import ./helpers { recount }
 import ./history { History }

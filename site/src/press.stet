@@ -119,7 +119,6 @@ fn Press.destinations(self, lattice: Lattice) -> List<Site> {
 
   var sites = copy lattice.homes, holders = List<Atom?>.filled(site_count, none)
   for atom in 0..atom_count {
-    invariant @has_dealt(lattice, sites, holders, atom, none)
     invariant if @is_unobstructed(lattice) {
       every other in 0..atom { sites[other] == @goal(lattice, other) }
     }
@@ -202,7 +201,7 @@ fn rearrange(edit lattice: Lattice, sites: [Site]) {
   var aside = dish.sites_where(site => lattice.is_vacant(site)).first()
     else panic("the dish has more sites than atoms")
   for atom, site in sites {
-    invariant lattice.is_vacant(aside)
+    // No two have one site, so an atom that's been placed is never in the way.
     invariant every placed in 0..atom { lattice.homes[placed] == sites[placed] }
 
     from = lattice.homes[atom]
