@@ -107,6 +107,7 @@ pub fn Press.take_back(self, edit lattice: Lattice, edit bed: Bed) {
 // The site that each atom is to have. One stays where it is if its origin is taken, and may then be
 // in the way of another, which has to stay too.
 fn Press.destinations(self, lattice: Lattice) -> List<Site> {
+  claim terminates
   claim result.size == atom_count and result.all_distinct(site => site)
   claim every atom, site in result {
     site == @goal(lattice, atom)
@@ -130,6 +131,8 @@ fn Press.destinations(self, lattice: Lattice) -> List<Site> {
 
     var staying: Atom? = atom
     while staying is some(stayer) {
+      // Each turn gives one more site to the atom that's on it.
+      decreases range_list(0, site_count).count(site => holders[site] != lattice.occupants[site])
       invariant @has_dealt(lattice, sites, holders, atom + 1, staying)
       invariant if @is_unobstructed(lattice) {
         (every other in 0..atom { sites[other] == @goal(lattice, other) })
