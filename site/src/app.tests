@@ -1615,9 +1615,10 @@ test "Run, Before and a new specimen leave nothing to undo" {
   }
 }
 
-test "the help lists Undo's keys" {
+test "the help explains Undo, and lists its keys" {
   tab = open_tab("/")
   tab.click("How it works")
+  expect tab.has_text(css(".help"), "Undo takes back the latest press")
   expect tab.has_text(css(".shortcuts"), "Undo")
   expect tab.texts(css(".shortcuts kbd kbd")).join(" ").contains("Ctrl Z")
 }

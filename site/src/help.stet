@@ -42,6 +42,10 @@ pub view Help() {
       <p>
         "The tinted floor under a thin, sandy line is the bed, where chips land and Build finds its spare atoms."
       </p>
+      <p>
+        "Undo takes back the latest press of any tool but Warm, and keeps the healing since. An atom whose "
+        "old site has been filled stays where it is."
+      </p>
       <h3>"The figures"</h3>
       <p>
         "Bonds counts pairs of touching atoms. Holes counts the gaps that are sealed off from the rim, large "
