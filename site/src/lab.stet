@@ -108,6 +108,12 @@ pub fn Lab.end_press(edit self) {
 }
 
 pub fn Lab.can_undo(self) -> Bool {
+  claim if @last_press is some(last) {
+    every origin in last.origins {
+      if origin is some(site) and @world.lattice.is_vacant(site) { result }
+    }
+  }
+
   @press is not none
     or (@last_press is some(last) and last.can_take_back(@world.lattice, @world.bed))
 }
