@@ -1640,3 +1640,92 @@ test "Undo is in sight with the dish, which keeps its size as it's used" {
     expect not can_undo(tab) and tab.bounding_box(css("canvas")) == canvas
   }
 }
+
+// A touch screen makes the buttons and the text larger.
+fn open_phone(width: Int, height: Int) -> BrowserTab {
+  tab = open_blank_tab()
+  tab.add_gpu()
+  tab.add_touch_screen()
+  tab.set_gpu_drawing(false)
+  tab.visit("/")
+  tab.click("Let the flame roam")
+  tab.click("Scratches")
+  turn_phone(tab, width, height)
+  tab
+}
+
+fn turn_phone(tab: BrowserTab, width: Int, height: Int) {
+  tab.resize(width, height)
+  wait(50ms)
+}
+
+fn window_of(width: Int, height: Int) -> BoundingBox {
+  BoundingBox { x: 0.0, y: 0.0, width: F64(width), height: F64(height) }
+}
+
+// Where the dish's rim is in the window.
+fn frame_of(tab: BrowserTab) -> BoundingBox {
+  canvas = tab.bounding_box(css("canvas"))
+  ((left, top), (right, bottom)) = (pixel_of(tab, 0.0, 0.0), pixel_of(tab, 128.0, 89.0))
+  BoundingBox { x: canvas.x + left, y: canvas.y + top, width: right - left, height: bottom - top }
+}
+
+fn expect_tools_in_sight(tab: BrowserTab, width: Int, height: Int) {
+  (window, canvas) = (window_of(width, height), tab.bounding_box(css("canvas")))
+  expect is_inside(canvas, window) and frame_of(tab).width >= 280.0
+  buttons = css(".toolbar .choices button, .undo")
+  expect tab.texts(buttons) == ["Warm", "Scratch", "Punch", "Carve", "Pepper", "Build", "Undo"]
+  expect not tab.overflows_horizontally(buttons) and not tab.overflows_horizontally(css("html"))
+  for button in tab.bounding_boxes(buttons) {
+    expect is_inside(button, window) and button.height >= 44.0 and not button.overlaps(canvas)
+  }
+}
+
+test "on a phone, either way up, the dish is in sight with the six tools and Undo" {
+  set_time_limit(6m)
+  tab = open_phone(390, 844)
+  for (width, height) in [(844, 390), (800, 360), (667, 375), (390, 844), (375, 553), (320, 568)] {
+    turn_phone(tab, width, height)
+    expect_tools_in_sight(tab, width, height)
+  }
+}
+
+// Slides a finger from a pixel of the window, by so many pixels `down`.
+fn swipe(tab: BrowserTab, x: F64, y: F64, down: F64) {
+  tab.finger_down(css(".page"), x, y - tab.bounding_box(css(".page")).y)
+  tab.finger_move(css(".page"), x, y + down - tab.bounding_box(css(".page")).y)
+  tab.finger_up()
+  wait(50ms)
+}
+
+test "on a phone on its side, a swipe beside the dish reaches the other controls, and cuts nothing" {
+  set_time_limit(6m)
+  tab = open_phone(844, 390)
+  tab.tap("Carve")
+  frame = frame_of(tab)
+  beside = frame.x + frame.width + 30.0
+  for (control, y, down) in [
+    ("Run", 300.0, -150.0),
+    ("Oven", 300.0, -150.0),
+    ("Pause", 300.0, -150.0),
+    ("Mist", 150.0, 150.0),
+  ] {
+    for _ in 0..8 {
+      if not is_inside(tab.bounding_box(control), window_of(844, 390)) {
+        swipe(tab, beside, y, down)
+      }
+    }
+
+    expect is_inside(tab.bounding_box(control), window_of(844, 390))
+  }
+
+  expect figures_on(tab) == (13_569, 3, 2) and tab.value("Oven") == "20"
+  expect_tools_in_sight(tab, 844, 390)
+  land(tab, 80.0, 70)
+  slide(tab, 80.0, 10)
+  tab.finger_up()
+  expect figure(tab, "change") < 0
+  expect_tools_in_sight(tab, 844, 390)
+  tab.tap("Undo")
+  expect figures_on(tab) == (13_569, 3, 2)
+}
