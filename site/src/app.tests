@@ -4,6 +4,7 @@ import test_tabs {
 }
 import ./dish
 import ./helpers { recount_bonds }
+import ./specimens { Specimen }
 import ./tools { Tool }
 import ./world { World }
 
@@ -1728,4 +1729,61 @@ test "on a phone on its side, a swipe beside the dish reaches the other controls
   expect_tools_in_sight(tab, 844, 390)
   tab.tap("Undo")
   expect figures_on(tab) == (13_569, 3, 2)
+}
+
+// The smallest and largest phones, and some between, each both ways up. A browser's bars take up to
+// 60 pixels of the height.
+fn some_phones(count: Int) -> List<(Int, Int)> {
+  var rng = random.new(1)
+  var windows: List<(Int, Int)> = [(320, 508), (568, 280), (480, 1000), (1000, 480)]
+  for _ in 0..count {
+    short = 320 + rng.below(161)
+    long = short * (178 + rng.below(45)) / 100
+    windows.extend([(short, long - rng.below(61)), (long, short - rng.below(41))])
+  }
+
+  windows
+}
+
+test "the dish, the tools and Undo are in sight on any phone, with any specimen, tool or run" {
+  set_time_limit(6m)
+  tab = open_phone(390, 844)
+  tab.press("p")
+  for k, (width, height) in some_phones(10) {
+    turn_phone(tab, width, height)
+    tab.tap(Specimen.all[(k / 2 + 4) % 6].title)
+    canvas = tab.bounding_box(css("canvas"))
+    for key in ["1", "6"] {
+      tab.press(key)
+      expect_tools_in_sight(tab, width, height)
+      expect tab.bounding_box(css("canvas")) == canvas
+    }
+
+    tab.tap("Run")
+    tab.scroll_by(css("h1"), 0.0, -2000.0)
+    expect_tools_in_sight(tab, width, height)
+    expect tab.bounding_box(css("canvas")) == canvas
+  }
+}
+
+test "on any phone, a swipe from anywhere a finger's width off the dish scrolls, and cuts nothing" {
+  set_time_limit(6m)
+  tab = open_phone(390, 844)
+  tab.tap("Carve")
+  var rng = random.new(2)
+  for (width, height) in some_phones(2) {
+    turn_phone(tab, width, height)
+    frame = frame_of(tab)
+    var swipes = 0
+    while swipes < 4 {
+      (x, y) = (F64(rng.below(width)), F64(60 + rng.below(height - 60)))
+      finger = BoundingBox { x: x - 12.0, y: y - 12.0, width: 24.0, height: 24.0 }
+      if finger.overlaps(frame) { continue }
+      swipe(tab, x, y, -50.0)
+      expect tab.bounding_box(css(".page")).y < 0.0
+      expect figures_on(tab) == (13_569, 3, 2) and not can_undo(tab)
+      tab.scroll_by(css("h1"), 0.0, -2000.0)
+      swipes += 1
+    }
+  }
 }
