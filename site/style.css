@@ -119,3 +119,38 @@ aside .choices button { flex: 1; }
   .choices { width: 100%; gap: 0; }
   .choices button { flex: auto; flex-direction: column; gap: 0.1rem; height: auto; padding: 0.4rem 0.3rem; }
 }
+
+/* With a touch screen, a phone's canvas has the shape of the dish and its margin, so that a swipe
+   anywhere else scrolls. It's as large as leaves room for the tools, and at 290 pixels the dish
+   itself is 280 wide. */
+@media (pointer: coarse) and ((max-width: 760px) or (max-height: 540px)) {
+  .page { --dish-shape: (132 / 81.076); height: auto; }
+  .page > header { display: grid; grid-template: "title help" "specimens specimens" "hint hint" / 1fr auto; gap: 0.1rem 0.5rem; padding: 0.25rem 0.75rem 0; }
+  h1 { grid-area: title; font-size: 1.3rem; }
+  .help-button { grid-area: help; padding-inline: 0.3rem; font-size: 0.875rem; white-space: nowrap; }
+  .page > header > .choices { grid-area: specimens; }
+  .page > header > p { grid-area: hint; }
+  .page > header > p, .toolbar p, #progress { font-size: 0.85rem; line-height: 1.3; }
+  .stage { align-self: center; width: min(100% - 1.5rem, max(290px, (100svh - 17rem) * var(--dish-shape))); height: auto; min-height: 0; aspect-ratio: calc(var(--dish-shape)); }
+  .choices { width: 100%; gap: 0; }
+  .choices button { flex: auto; flex-direction: column; gap: 0.1rem; height: auto; min-height: 44px; padding: 0.3rem 0.2rem; font-size: 0.875rem; }
+  .undo { min-height: 44px; }
+}
+
+/* On its side, the dish stays put, and all the rest scrolls past it. */
+@media (pointer: coarse) and (orientation: landscape) and (max-height: 540px) {
+  .page { grid-template: "header header" "dish tools" "dish treatment" "dish results" "dish aside" / auto minmax(0, 1fr); }
+  .page > header { grid-template: "title specimens help" "hint hint hint" / auto 1fr auto; }
+  h1 { font-size: 1.1rem; }
+  .page > header > .choices { flex-wrap: nowrap; }
+  main { grid-area: 2 / 1 / -1 / -1; display: grid; grid-template: subgrid / subgrid; overflow: visible; }
+  .stage { grid-area: dish; position: sticky; top: 0.25rem; align-self: start; width: max(290px, min(100vw - 19rem, (100svh - 5rem) * var(--dish-shape))); margin: 0.25rem 0 0 0.4rem; }
+  .toolbar { grid-area: tools; padding-top: 0.25rem; }
+  .toolbar .choices { display: grid; grid-template-columns: repeat(3, 1fr); }
+  .treatment { grid-area: treatment; row-gap: 0.5rem; margin-inline: 0.4rem; }
+  .recipe { flex-wrap: wrap; justify-content: center; }
+  .treatment :is(button, select), .results td button, .slider { height: 2.1rem; }
+  aside, .results { padding-inline: 0.5rem; }
+  aside { padding-block: 0.75rem; }
+  .results { max-height: 17rem; }
+}

@@ -1649,10 +1649,16 @@ fn open_phone(width: Int, height: Int) -> BrowserTab {
   tab.add_touch_screen()
   tab.set_gpu_drawing(false)
   tab.visit("/")
-  tab.click("Let the flame roam")
-  tab.click("Scratches")
+  tab.tap("Let the flame roam")
+  tab.tap("Scratches")
   turn_phone(tab, width, height)
   tab
+}
+
+fn scroll_to_top(tab: BrowserTab) {
+  tab.focus("How it works")
+  tab.press("home")
+  expect tab.bounding_box(css(".page")).y == 0.0
 }
 
 fn turn_phone(tab: BrowserTab, width: Int, height: Int) {
@@ -1760,7 +1766,7 @@ test "the dish, the tools and Undo are in sight on any phone, with any specimen,
     }
 
     tab.tap("Run")
-    tab.scroll_by(css("h1"), 0.0, -2000.0)
+    scroll_to_top(tab)
     expect_tools_in_sight(tab, width, height)
     expect tab.bounding_box(css("canvas")) == canvas
   }
@@ -1782,7 +1788,7 @@ test "on any phone, a swipe from anywhere a finger's width off the dish scrolls,
       swipe(tab, x, y, -50.0)
       expect tab.bounding_box(css(".page")).y < 0.0
       expect figures_on(tab) == (13_569, 3, 2) and not can_undo(tab)
-      tab.scroll_by(css("h1"), 0.0, -2000.0)
+      scroll_to_top(tab)
       swipes += 1
     }
   }
