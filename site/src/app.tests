@@ -1507,6 +1507,31 @@ test "neither a punch of empty space nor a pinch uses up the step, and the view 
   expect tab.is_enabled("Zoom out")
 }
 
+// The punch of a tool at its usual size, which leaves 664 spare atoms.
+fn open_page_with_hole() -> BrowserTab {
+  tab = open_page_with(:punch)
+  drag(tab, 72.0, 72.0, 42)
+  expect figures_on(tab) == (13_533, 4, 2)
+  tab
+}
+
+test "Undo takes back just a Build over spare atoms, even after presses that changed nothing" {
+  set_time_limit(6m)
+  tab = open_page_with_hole()
+  tab.click("Build")
+  drag(tab, 20.0, 40.0, 87)
+  expect_crystal(tab, (13_533, 4, 2), 596)
+  if each(false, true) {
+    drag(tab, 20.0, 40.0, 87)
+    tab.click("Punch")
+    drag(tab, 64.0, 64.0, 6)
+  }
+
+  tab.click("Undo")
+  expect_crystal(tab, (13_533, 4, 2), 664)
+  expect not can_undo(tab)
+}
+
 test "Undo during a drag ends it and takes it back, and the next one carves as usual" {
   set_time_limit(6m)
   tab = open_page_with(:carve)
