@@ -139,7 +139,7 @@ pub fn Lab.undo(edit self) {
 }
 
 // This is here for its claim, that any press and then Undo leave the crystal as it was, if no atom
-// hops. A press that moved none isn't let go, since Undo would then take back the one before it.
+// hops. One that changed nothing isn't let go, since that leaves the one before it to undo.
 pub fn Lab.after_slip(self, tool: Tool, strokes: [Stroke], lets_go: Bool) -> Lab {
   require @run is none and @press is none and tool != :warm
   claim result.world.has(@world.crystal())
@@ -155,7 +155,9 @@ pub fn Lab.after_slip(self, tool: Tool, strokes: [Stroke], lets_go: Bool) -> Lab
   }
 
   prove lab.press is some(press) and press.is_unobstructed(lab.world.lattice)
-  if lets_go and lab.world.lattice.homes != @world.lattice.homes {
+  is_unchanged = lab.world.lattice.homes == @world.lattice.homes
+    and @world.bed.looks_like(lab.world.bed, lab.world.lattice)
+  if lets_go and not is_unchanged {
     spec made = lab.press
     lab.end_press()
     prove identical(lab.last_press, made)

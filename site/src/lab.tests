@@ -267,6 +267,55 @@ test "Undo during a press takes back just that one, which uses the step up if it
   expect lab.seen() == punched and lab.can_undo() == not moves_atoms
 }
 
+// A short drag through empty space, the bulk, the top of the bed or the inside of it.
+table Place | row: Int {
+  space     | 4
+  bulk      | 60
+  surface   | 84
+  depths    | 87
+}
+
+data Dab { builds: Bool, tool: Tool, place: Place, is_far_left: Bool }
+
+// All that a press can be seen to change.
+fn Lab.looks(self) -> (List<dish.Site>, List<dish.Site>, List<dish.Site>) {
+  (
+    @world.lattice.homes,
+    dish.sites_where(site => @world.bed.has(site)),
+    @world.bed.spares(@world.lattice),
+  )
+}
+
+test "in a cold dish, Undo takes back the latest press that changed anything, and no other" (
+  dabs: [Dab; 4],
+  lets_go: Bool,
+) {
+  set_time_limit(3m)
+  var lab = Lab(1), wanted = lab.looks(), drawn = copy lab.world.bed.is_drawn, is_offered = false
+  for k, dab in dabs {
+    (looks, was_drawn) = (lab.looks(), lab.world.bed.is_drawn)
+    tool = if dab.builds { Tool.build } else { dab.tool }
+    left: F32 = if dab.is_far_left { 30 } else { 40 }
+    lab.drag(tool, dab.place.row, from_x: left, to_x: left + 4)
+    is_held = k == 3 and not lets_go and tool != :warm
+    if not is_held { lab.end_press() }
+    if lab.looks() != looks or is_held {
+      (wanted, drawn, is_offered) = (looks, copy was_drawn, true)
+    } else {
+      // Build has drawn over these, which won't show unless they hop into the bed.
+      for atom, is_drawn in lab.world.bed.is_drawn {
+        if is_drawn and not was_drawn[atom] { drawn[atom] = true }
+      }
+    }
+  }
+
+  is_used_up = lab.looks() != wanted
+  expect lab.can_undo() == is_offered
+  lab.undo()
+  expect lab.looks() == wanted and lab.world.bed.is_drawn == drawn
+  if is_used_up { expect not lab.can_undo() }
+}
+
 type Across = Int where 0 <= it <= 128
 type Height = Int where 0 <= it <= 77
 data Path { tool: Tool, start: (Across, Height), turns: [(Across, Height); 3], is_wide: Bool }
