@@ -32,8 +32,22 @@ pub fn Bed.spares(self, lattice: Lattice) -> List<Site> {
 
 // Whether two beds have the same sites and the same spare atoms.
 pub fn Bed.looks_like(self, other: Bed, lattice: Lattice) -> Bool {
-  dish.sites_where(site => @has(site) != other.has(site)).is_empty()
-    and @spares(lattice) == other.spares(lattice)
+  claim result == every site: Site {
+    if dish.is_inside(site) {
+      @has(site) == other.has(site)
+        and if lattice.occupants[site] is some(atom) {
+          @is_spare(atom, site) == other.is_spare(atom, site)
+        }
+    }
+  }
+
+  dish
+    .sites_where(
+      site => @has(site) != other.has(site)
+        or (lattice.occupants[site] is some(atom)
+          and @is_spare(atom, site) != other.is_spare(atom, site))
+    )
+    .is_empty()
 }
 
 // A chip has landed at `home`.

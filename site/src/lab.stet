@@ -88,23 +88,26 @@ pub fn Lab.apply(edit self, tool: Tool, stroke: Stroke) {
   if edit @press is some(press) { press.add_stroke(homes, @world.lattice) }
 }
 
-// A press that moved no atom never takes the place of one that did. Otherwise it's kept if it
-// changed the bed, as Build does by drawing over spare atoms.
+// Only a press that changed nothing leaves the earlier one to undo.
 pub fn Lab.end_press(edit self) {
   claim identical(self, Lab { ..old self, press: none, last_press: @last_press })
-  claim if old @press is some(ended) and ended.has_moved_atoms() {
-    identical(@last_press, old @press)
-  } else if old @press is none or (old @last_press is some(last) and last.has_moved_atoms()) {
-    identical(@last_press, old @last_press)
+  claim match old @press {
+    none => identical(@last_press, old @last_press)
+    some(ended) if ended.has_changed(@world.lattice, @world.bed) =>
+      identical(@last_press, old @press)
+    some(ended) => if old @last_press is some(earlier) {
+      @last_press is some(last) and last.has_kept_drawn(earlier, ended.first_bed, @world.bed)
+    } else {
+      @last_press is none
+    }
   }
 
   ended = @press.take() else return
-  if not ended.has_moved_atoms() {
-    if @last_press is some(last) and last.has_moved_atoms() { return }
-    if not ended.can_take_back(@world.lattice, @world.bed) { return }
+  if ended.has_changed(@world.lattice, @world.bed) {
+    @last_press = ended
+  } else if edit @last_press is some(last) {
+    last.keep_drawn(ended.first_bed, @world.bed)
   }
-
-  @last_press = ended
 }
 
 pub fn Lab.can_undo(self) -> Bool {
@@ -127,15 +130,21 @@ pub fn Lab.undo(edit self) {
   claim if old @can_undo() and latest is some(undone) {
     undone.has_sent_back(before.lattice, @world.lattice)
       and undone.has_reset(before.bed, @world.bed, @world.lattice)
-      and if undone.has_moved_atoms() { @has_no_press() }
   } else {
     identical(self, old self)
   }
 
+  // The step is used up, unless the press was under way and had changed nothing.
+  claim if old @press is some(undone) and not undone.has_changed(before.lattice, before.bed) {
+    @press is none and identical(@last_press, old @last_press)
+  } else if old @can_undo() {
+    @has_no_press()
+  }
+
   if not @can_undo() { return }
   undone = @press.take() else @last_press.take() else return
+  if undone.has_changed(@world.lattice, @world.bed) { @last_press = none }
   @world.take_back(undone)
-  if undone.has_moved_atoms() { @last_press = none }
 }
 
 // This is here for its claim, that any press and then Undo leave the crystal as it was, if no atom

@@ -241,11 +241,10 @@ test "Undo fills a punched hole, and keeps the healing, the heat and the chart" 
   }
 }
 
-test "Build over spare atoms moves none, and is undone by itself or with the press before it" {
+test "Build over spare atoms moves none, and is undone by itself, whatever came before" {
   follows_punch = each(false, true)
   var lab = Lab(1)
   if follows_punch { lab.make_punch() }
-  fresh = Lab(1).seen()
   lab.drag(:build, 87, from_x: 10, to_x: 30)
   lab.end_press()
   first = lab.seen()
@@ -254,17 +253,18 @@ test "Build over spare atoms moves none, and is undone by itself or with the pre
   expect lab.world.lattice == first.lattice and lab.spare_count() < 577
 
   lab.undo()
-  expect lab.seen() == (if follows_punch { fresh } else { first }) and not lab.can_undo()
+  expect lab.seen() == first and not lab.can_undo()
 }
 
-test "Undo during a press takes back just that one, which uses the step up if it moved an atom" {
-  (row, moves_atoms) = each((20, true), (4, false))
+test "Undo during a press takes back just that one, which uses the step up if it changed anything" {
+  (tool, row, changes) =
+    each((Tool.carve, 20, true), (Tool.build, 87, true), (Tool.carve, 4, false))
   var lab = Lab(1)
   lab.make_punch()
   punched = lab.seen()
-  lab.drag(:carve, row)
+  lab.drag(tool, row, from_x: 20, to_x: 40)
   lab.undo()
-  expect lab.seen() == punched and lab.can_undo() == not moves_atoms
+  expect lab.seen() == punched and lab.can_undo() == not changes
 }
 
 // A short drag through empty space, the bulk, the top of the bed or the inside of it.

@@ -82,7 +82,31 @@ pub fn Press.add_stroke(edit self, before: [Site], after: Lattice) {
   }
 }
 
-pub fn Press.has_moved_atoms(self) -> Bool { @origins.any(origin => origin is not none) }
+// Whether it has moved an atom, or the bed's mark or which atoms are spare isn't as it found them.
+pub fn Press.has_changed(self, lattice: Lattice, bed: Bed) -> Bool {
+  @origins.any(origin => origin is not none) or not @first_bed.looks_like(bed, lattice)
+}
+
+// Whether this is `earlier`, but for the atoms that were drawn over between two beds.
+pub spec fn Press.has_kept_drawn(self, earlier: Press, before: Bed, after: Bed) -> Bool {
+  @origins == earlier.origins
+    and (every site: Site { @first_bed.has(site) == earlier.first_bed.has(site) })
+    and every atom, is_drawn in @first_bed.is_drawn {
+      is_drawn
+        == (earlier.first_bed.is_drawn[atom]
+          or (after.is_drawn[atom] and not before.is_drawn[atom]))
+    }
+}
+
+// A later press of Build may draw over atoms that aren't spare, which only shows if they hop into
+// the bed. It doesn't take this one's place, and taking this one back has to leave them drawn.
+pub fn Press.keep_drawn(edit self, before: Bed, after: Bed) {
+  claim @has_kept_drawn(old self, before, after)
+
+  for atom, is_drawn in after.is_drawn {
+    if is_drawn and not before.is_drawn[atom] { @first_bed.set_drawn(atom) }
+  }
+}
 
 // Whether taking it back would move an atom, or change the bed's mark or which atoms are spare.
 pub fn Press.can_take_back(self, lattice: Lattice, bed: Bed) -> Bool {
@@ -92,6 +116,10 @@ pub fn Press.can_take_back(self, lattice: Lattice, bed: Bed) -> Bool {
 
   claim if @is_unobstructed(lattice) {
     every atom, home in lattice.homes { result or home == @goal(lattice, atom) }
+  }
+
+  claim if every atom, home in lattice.homes { home == @goal(lattice, atom) } {
+    result or @first_bed.looks_like(bed, lattice)
   }
 
   @destinations(lattice) != lattice.homes or not @bed_after(lattice, bed).looks_like(bed, lattice)
