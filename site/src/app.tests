@@ -1617,6 +1617,70 @@ test "a tap on Undo takes back the press that another finger or the mouse is mak
   }
 }
 
+test "a click on Undo while Space is held takes back that press, and not the one before" {
+  set_time_limit(6m)
+  tab = open_page_with_hole()
+  point_at(tab, 64.0, 6)
+  tab.key_down("space")
+  tab.click("Undo")
+  tab.key_repeat("space")
+  tab.key_up("space")
+  expect figures_on(tab) == (13_533, 4, 2) and can_undo(tab)
+  tab.click("Undo")
+  expect figures_on(tab) == (13_569, 3, 2)
+}
+
+test "Undo ends a press that began as Warm, as soon as another tool has been chosen" {
+  set_time_limit(6m)
+  tab = open_page_with_hole()
+  tab.click("Warm")
+  point_at(tab, 64.0, 6)
+  tab.pointer_down()
+  for key in ["4", "ctrl+z"] { tab.press(key) }
+  point_at(tab, 64.0, 30)
+  tab.pointer_up()
+  expect figures_on(tab) == (13_533, 4, 2) and can_undo(tab)
+}
+
+test "R ends a drag, with or without Undo after it, and the next one carves as usual" {
+  set_time_limit(6m)
+  tab = open_page_with(:carve)
+  point_at(tab, 20.0, 20)
+  tab.pointer_down()
+  point_at(tab, 50.0, 20)
+  tab.press("r")
+  if each(true, false) { tab.press("ctrl+z") }
+  point_at(tab, 90.0, 20)
+  tab.pointer_up()
+  expect not can_undo(tab)
+  expect_fresh(tab)
+
+  tab.click("Carve")
+  drag(tab, 20.0, 90.0, 20)
+  expect figure(tab, "change") < 0 and can_undo(tab)
+}
+
+test "Undo heeds each tap of a second finger, whichever finger lifts first" {
+  set_time_limit(6m)
+  tab = open_page_with_hole()
+  land(tab, 64.0, 6)
+  for figures in [(13_533, 4, 2), (13_569, 3, 2)] {
+    tab.finger_down("Undo", 10.0, 10.0, finger: 2)
+    tab.finger_up(finger: 2)
+    expect figures_on(tab) == figures
+  }
+
+  tab.finger_up()
+  tab.click("Carve")
+  land(tab, 40.0, 22)
+  slide(tab, 70.0, 22)
+  wait(300ms)
+  expect figure(tab, "change") < 0
+  tab.finger_down("Undo", 10.0, 10.0, finger: 2)
+  for finger in [1, 2] { tab.finger_up(finger: finger) }
+  expect_fresh(tab)
+}
+
 test "Run, Before and a new specimen leave nothing to undo" {
   set_time_limit(6m)
   tab = open_punched_page()
