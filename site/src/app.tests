@@ -1681,6 +1681,84 @@ test "Undo heeds each tap of a second finger, whichever finger lifts first" {
   expect_fresh(tab)
 }
 
+type Holder = mouse | finger | space
+type Ending = click | tap | keys | enter | start_over | specimen
+
+// Presses just above the slab, where Carve reaches no atom.
+fn Holder.press(self, tab: BrowserTab) {
+  if self == :finger { return land(tab, 64.0, 9) }
+  point_at(tab, 64.0, 9)
+  if self == :mouse { return tab.pointer_down() }
+  tab.focus(css("canvas"))
+  tab.key_down("space")
+}
+
+// Moves down by about four rows, to `row`, and waits for a finger's work to show.
+fn Holder.descend(self, tab: BrowserTab, row: Int) {
+  match self {
+    :mouse => point_at(tab, 64.0, row)
+    :finger => {
+      slide(tab, 64.0, row)
+      wait(270ms)
+    }
+    :space => {
+      tab.key_repeat("space")
+      for _ in 0..2 { tab.press("down") }
+    }
+  }
+}
+
+fn Holder.let_go(self, tab: BrowserTab) {
+  match self {
+    :mouse => tab.pointer_up()
+    :finger => tab.finger_up()
+    :space => tab.key_up("space")
+  }
+}
+
+fn Ending.end(self, tab: BrowserTab) {
+  match self {
+    :click => tab.click("Undo")
+    :tap => {
+      tab.finger_down("Undo", 10.0, 10.0, finger: 2)
+      tab.finger_up(finger: 2)
+    }
+    :keys => tab.press("ctrl+z")
+    :enter => tab.press_in("Undo", "enter")
+    :start_over => tab.press("r")
+    :specimen => tab.press_in("Scratches", "enter")
+  }
+}
+
+test "however a press is held, Undo or a specimen ends it, and Undo takes back no other" {
+  set_time_limit(6m)
+  (holder, first_key) = (each(Holder.all), each("1", "4"))
+  tab = open_page()
+  for ending in Ending.all {
+    // The mouse can't click while it's held, and Space lets go when the focus leaves the dish.
+    if (holder, ending) is (:mouse, :click) | (:space, :enter) { continue }
+    for cuts in [false, true] {
+      for key in ["r", "3"] { tab.press(key) }
+      fresh = readings(tab)
+      drag(tab, 72.0, 72.0, 42)
+      punched = readings(tab)
+
+      tab.press(first_key)
+      holder.press(tab)
+      tab.press("4")
+      if cuts { holder.descend(tab, 13) }
+      expect (readings(tab) != punched) == cuts
+
+      ending.end(tab)
+      holder.descend(tab, 17)
+      holder.let_go(tab)
+      is_undo = ending is not :start_over | :specimen
+      expect readings(tab) == if is_undo { punched } else { fresh }
+      expect can_undo(tab) == (is_undo and not cuts)
+    }
+  }
+}
+
 test "Run, Before and a new specimen leave nothing to undo" {
   set_time_limit(6m)
   tab = open_punched_page()

@@ -24,6 +24,9 @@ var roamer = Rover(vec2(32, 40), 1)
 
 var is_touring = true
 
+// Undo knows of a press for just as long as it's held, from when its tool is any but Warm.
+tested claim if @is_pressed { @tool == :warm or @lab.press is not none } else { @lab.press is none }
+
 pub live is_running = @lab.run is not none
 pub live can_undo = @lab.can_undo()
 
