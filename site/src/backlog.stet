@@ -48,9 +48,6 @@ pub fn Backlog.interrupt(edit self, now: F64) {
   @finish()
 }
 
-// Drops the work that was meant for a specimen that's gone.
-pub fn Backlog.clear(edit self) { self = Backlog { landed: @landed } }
-
 // Drops the present press's work. What's left of an earlier one's warming still burns.
 pub fn Backlog.cancel(edit self) { self = Backlog { earlier_flames: @earlier_flames } }
 

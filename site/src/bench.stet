@@ -16,7 +16,7 @@ pub var tool = Tool.warm
 
 // Where the pointer is on the plane, if it's over the canvas.
 var pointer: Vec2? = none
-pub var is_pressed = false
+var is_pressed = false
 var pending = Backlog()
 
 // It starts on the longest scratch.
@@ -37,9 +37,12 @@ fn radius_of(choice: Tool) -> F32 { choice.radius * F32(settings.size_percent) /
 
 pub fn choose(specimen: Specimen) {
   end_tour()
-  @pending.clear()
+  drop_press()
   @lab.load(specimen)
 }
+
+// Ends any press, and drops the work that was meant for a crystal that's going.
+fn drop_press() { (@is_pressed, @pending) = (false, Backlog()) }
 
 // A page that's only being watched shows each specimen in turn. That ends for good at the first
 // touch, key or move of the view, so nothing that someone's carving or watching is swept away.
@@ -75,8 +78,7 @@ pub fn bring_back(sample: Sample) {
   if @is_running { return }
   settings.stop_roaming()
   settings.turn_oven_off()
-  @is_pressed = false
-  @pending.clear()
+  drop_press()
   @lab.bring_back(sample)
 }
 
@@ -90,7 +92,9 @@ pub fn undo() {
 }
 
 pub fn pick(choice: Tool) {
-  if not @is_running { @tool = choice }
+  if @is_running { return }
+  @tool = choice
+  if @is_pressed { @lab.begin_press(choice) }
 }
 
 // A press that begins during a run leaves no work waiting, and isn't taken up when the run ends.

@@ -24,6 +24,9 @@ pub type Hand {
 
 pub fn Hand.new() -> Hand { Hand {} }
 
+// Whether any pointer is down, even one that no longer works the tool.
+pub fn Hand.is_down(self) -> Bool { @pointers.count() > 0 }
+
 pub fn Hand.press(edit self, event: PointerEvent) -> Intent? {
   if @is_bystander(event) and not event.touch { return none }
   @pointers.press(event)

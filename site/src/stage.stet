@@ -23,6 +23,8 @@ var has_gpu: Bool? = none
 var shown = Viewport()
 var pointers = Hand()
 
+pub live is_held = @pointers.is_down()
+
 // A browser may take its GPU away, as after a long sleep, and then have none for a while. The atoms
 // are on the CPU, so they outlast that.
 task find_gpu {

@@ -33,13 +33,14 @@ pub view Toolbar() {
   </div>
 }
 
-// A tap makes no click while another finger is on the dish, so during a press, lifting the finger
-// undoes. If a click does follow, as when it's the mouse that's on the dish, it mustn't undo again.
+// While the dish is held, Undo acts as soon as it's pressed. A click would come after the dish had lost
+// the focus and let go of Space, and a second finger's tap makes none. If one does follow, it mustn't
+// undo again. The focus stays on the dish, or else a Space that's still held would press this too.
 view UndoButton() {
   var has_undone = false
 
-  fn lift(event: PointerEvent) {
-    @has_undone = event.touch and bench.is_pressed
+  fn press(event: PointerEvent) {
+    @has_undone = stage.is_held and event.button == 0
     if @has_undone { bench.undo() }
   }
 
@@ -52,7 +53,8 @@ view UndoButton() {
   <button
     class="undo"
     aria-disabled={not bench.can_undo}
-    on.pointerup={lift(event)}
+    on.pointerdown={press(event)}
+    on.mousedown={if @has_undone { event.prevent_default() }}
     on.click={click(event)}
   >
     <Icon name={icons.undo_2}/>"Undo"
