@@ -1,4 +1,5 @@
 import random
+import extra/gestures
 import test_tabs {
   BoundingBox, BrowserTab, TestColor, becomes_true, css, open_blank_tab, open_tab, wait,
 }
@@ -961,6 +962,57 @@ test "Shift and an arrow move the view and cut nothing, even while Space is held
   (x, y) = pixel_of(tab, 64.0, 44.5)
   expect [-45.0, -40.0, 0.0].all(left => tab.color_at(css("canvas"), x + left, y - 30.0).b < 70)
   expect [-150.0, -145.0].any(left => tab.color_at(css("canvas"), x + left, y - 30.0).b > 85)
+}
+
+// Whether a ring is drawn round a pixel, which is looked for on all four sides. It's paler than the
+// floor, the bulk or a hole's edge.
+fn has_ring(tab: BrowserTab, at: (F64, F64), radius: F64) -> Bool {
+  [(1.0, 0.0), (-1.0, 0.0), (0.0, 1.0), (0.0, -1.0)].all(
+    ((across, down)) => [-1.0, 0.0, 1.0].any(off => {
+      color =
+        tab.color_at(css("canvas"), at.0 + across * (radius + off), at.1 + down * (radius + off))
+      min(color.r, min(color.g, color.b)) > 110
+    })
+  )
+}
+
+// How many pixels an atom is across, with no zoom.
+fn atom_size(tab: BrowserTab) -> F64 { pixel_of(tab, 1.0, 0.0).0 - pixel_of(tab, 0.0, 0.0).0 }
+
+test "after a resize or the wheel, Space punches inside the ring, and an arrow moves it one step" {
+  set_time_limit(6m)
+  (by_wheel, key) = (each(false, true), each("space", "left"))
+  tab = open_page_with(:punch)
+  if by_wheel { point_at(tab, 64.0, 40) }
+  tab.focus(css("canvas"))
+  for _ in 0..9 { tab.press("right") }
+  atoms_right = 90.0 / atom_size(tab)
+  if by_wheel { turn_wheel(tab, -300.0) } else { tab.resize(1000, 640) }
+  look(tab)
+
+  // The wheel zooms about the mouse.
+  scale = atom_size(tab)
+    * if by_wheel {
+      gestures.wheel(PointerEvent { dy: -300.0 }, always_zooms: true).scale
+    } else {
+      1.0
+    }
+
+  start = pixel_of(tab, 64.0, if by_wheel { 40.0 } else { 44.5 })
+  (x, y) = (start.0 + atoms_right * scale, start.1)
+  expect has_ring(tab, (x, y), 5.0 * scale)
+
+  tab.press(key)
+  run_for(tab, 900ms)
+  look(tab)
+  if key == "left" {
+    expect has_ring(tab, (x - 10.0, y), 5.0 * scale)
+  } else {
+    expect has_ring(tab, (x, y), 5.0 * scale) and figure(tab, "holes") == 4
+    for atoms in [-3.0, 0.0, 3.0] {
+      expect tab.color_at(css("canvas"), x + atoms * scale, y).b < 70
+    }
+  }
 }
 
 test "a tool that's held by Space stops when the dish loses the focus" {
