@@ -1015,6 +1015,84 @@ test "after a resize or the wheel, Space punches inside the ring, and an arrow m
   }
 }
 
+// Space's work in a view that hasn't shifted says what it should come to in one that has.
+test "however the view shifts, Space does the same work, and a held Space goes on from the ring" {
+  set_time_limit(6m)
+  tool = each(Tool.scratch, Tool.punch, Tool.carve)
+  tab = open_page_with(tool)
+  var rng = random.new(u64(Int(tool)))
+  for _ in 0..3 {
+    tab.resize(1188, 760)
+    tab.press("r")
+    wait(50ms)
+    turn_wheel(tab, 3000.0)
+    point_at(tab, 66.0, 42)
+    tab.focus(css("canvas"))
+    for _ in 0..3 + rng.below(4) { tab.press(["right", "down"][rng.below(2)]) }
+    tab.press("space")
+    wanted = readings(tab)
+    expect figure(tab, "holes") == 4
+    tab.press("r")
+
+    for is_held in [false, true] {
+      if rng.below(2) == 0 {
+        turn_wheel(tab, -F64(100 + rng.below(200)))
+      } else {
+        tab.resize(900 + rng.below(700), 640 + rng.below(260))
+      }
+
+      wait(50ms)
+      if not is_held { tab.key_down("space") }
+      expect readings(tab) == wanted
+    }
+
+    // A stroke from anywhere else would make a second hole.
+    tab.press("right")
+    tab.key_up("space")
+    expect figure(tab, "holes") == 4
+  }
+}
+
+test "Space cuts nothing while no ring shows, whether it's out of the view or all round it" {
+  set_time_limit(6m)
+  tab = open_page_with(:carve)
+  fresh = readings(tab)
+  for is_held in [false, true] {
+    // The ring is left above the slab, and the view closes in on the bulk.
+    turn_wheel(tab, 3000.0)
+    point_at(tab, 72.0, 56)
+    tab.focus(css("canvas"))
+    for _ in 0..26 { tab.press("up") }
+    if is_held { tab.key_down("space") }
+    for _ in 0..3 { turn_wheel(tab, -300.0) }
+    wait(50ms)
+    if is_held { tab.press("down") } else { tab.key_down("space") }
+    tab.key_up("space")
+    expect readings(tab) == fresh
+
+    // That brought the ring back.
+    tab.press("space")
+    expect figure(tab, "holes") == 4
+    tab.press("r")
+  }
+
+  tab.type("Tool size", "200")
+  for _ in 0..6 { turn_wheel(tab, -300.0) }
+  expect tab.is_disabled("Zoom in")
+  tab.press_in(css("canvas"), "5")
+  tab.press("up")
+  tab.key_down("space")
+  wait(100ms)
+  tab.key_up("space")
+  expect readings(tab) == fresh
+
+  // Warm cuts nothing, and its ring is wider than the closest view, so it still works.
+  tab.press("1")
+  tab.key_down("space")
+  wait(500ms)
+  expect figure(tab, "change") > 0
+}
+
 test "a tool that's held by Space stops when the dish loses the focus" {
   set_time_limit(6m)
   tab = open_page_with(:pepper)
