@@ -990,16 +990,11 @@ test "after a resize or the wheel, Space punches inside the ring, and an arrow m
   if by_wheel { turn_wheel(tab, -300.0) } else { tab.resize(1000, 640) }
   look(tab)
 
-  // The wheel zooms about the mouse.
-  scale = atom_size(tab)
-    * if by_wheel {
-      gestures.wheel(PointerEvent { dy: -300.0 }, always_zooms: true).scale
-    } else {
-      1.0
-    }
-
-  start = pixel_of(tab, 64.0, if by_wheel { 40.0 } else { 44.5 })
-  (x, y) = (start.0 + atoms_right * scale, start.1)
+  // After the keys, a test's wheel turns at the middle of the canvas.
+  wheel = gestures.wheel(PointerEvent { dy: -300.0 }, always_zooms: true)
+  (row, zoom) = if by_wheel { (40.0, wheel.scale) } else { (44.5, 1.0) }
+  (x, y) = pixel_of(tab, 64.0 + atoms_right, row, zoom: zoom)
+  scale = atom_size(tab) * zoom
   expect has_ring(tab, (x, y), 5.0 * scale)
 
   tab.press(key)
@@ -1025,7 +1020,7 @@ test "however the view shifts, Space does the same work, and a held Space goes o
     tab.resize(1188, 760)
     tab.press("r")
     wait(50ms)
-    turn_wheel(tab, 3000.0)
+    if tab.is_enabled("Zoom out") { tab.click("Show all") }
     point_at(tab, 66.0, 42)
     tab.focus(css("canvas"))
     for _ in 0..3 + rng.below(4) { tab.press(["right", "down"][rng.below(2)]) }
@@ -1059,7 +1054,7 @@ test "Space cuts nothing while no ring shows, whether it's out of the view or al
   fresh = readings(tab)
   for is_held in [false, true] {
     // The ring is left above the slab, and the view closes in on the bulk.
-    turn_wheel(tab, 3000.0)
+    if tab.is_enabled("Zoom out") { tab.click("Show all") }
     point_at(tab, 72.0, 56)
     tab.focus(css("canvas"))
     for _ in 0..26 { tab.press("up") }
@@ -1091,6 +1086,19 @@ test "Space cuts nothing while no ring shows, whether it's out of the view or al
   tab.key_down("space")
   wait(500ms)
   expect figure(tab, "change") > 0
+}
+
+test "Pepper that's held by Space stops when the wheel takes its ring out of sight" {
+  set_time_limit(6m)
+  tab = open_page_with(:pepper)
+  tab.focus(css("canvas"))
+  for _ in 0..17 { tab.press("up") }
+  tab.key_down("space")
+  wait(100ms)
+  for _ in 0..4 { turn_wheel(tab, -300.0) }
+  peppered = figure(tab, "change")
+  wait(200ms)
+  expect figure(tab, "change") == peppered < 0
 }
 
 test "a tool that's held by Space stops when the dish loses the focus" {

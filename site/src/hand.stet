@@ -16,10 +16,10 @@ pub type Hand {
   pointers: gestures.Pointers = gestures.Pointers.new(),
   is_panning: Bool = false,
   // The id of the pointer that's pressing the tool, if one is.
-  holder: Int? = none,
+  pub readonly holder: Int? = none,
   // Where the pointer last was. It's kept as a pixel, since the view may shift under a drag, and a
   // stroke from its old point of the plane would cut across everything between.
-  pub readonly last_pixel: (F64, F64) = (0.0, 0.0),
+  last_pixel: (F64, F64) = (0.0, 0.0),
 }
 
 pub fn Hand.new() -> Hand { Hand {} }

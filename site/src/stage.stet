@@ -8,6 +8,7 @@ import ./bench
 import ./hand { Hand, Intent }
 import ./lattice { Lattice }
 import ./picture
+import ./ring { Ring }
 import ./settings
 import ./viewport { Viewport }
 import ./world
@@ -17,6 +18,9 @@ const step_ms = 1000.0 / F64(world.steps_per_second)
 // An arrow key moves the ring by this many pixels, or with Shift, the view by this many.
 const ring_step = 10.0
 const view_step = 50.0
+
+// The keyboard is one more pointer, with an id that no browser gives.
+const key_id = -2
 
 var screen: HTMLCanvasElement? = none
 var has_gpu: Bool? = none
@@ -46,6 +50,7 @@ task play {
   loop {
     now = await Window.next_frame()
     bench.pass_time(now)
+    lift_space_if_blind()
 
     // A frame takes one step at most. On a slow device the world then slows down, where catching
     // up would only make the frames later still.
@@ -92,12 +97,29 @@ fn turn_wheel(event: PointerEvent) {
   move_view(gestures.wheel(event, always_zooms: true))
 }
 
-// The keyboard is one more pointer, with an id that no browser gives. It takes over the ring where
-// that is, or else starts in the middle.
+// The ring keeps to its point of the plane, so the view may have left it behind.
+fn ring_in_view() -> Ring? {
+  ring = try bench.reach
+  if @has_gpu == true and ring.reaches(@shown.camera()) { ring } else { none }
+}
+
+// Nothing is cut unless the ring shows where. Warm cuts nothing, and close up its ring may be wider
+// than the view.
+fn ring_for_space() -> Ring? {
+  ring = try ring_in_view()
+  if bench.tool != :warm and ring.surrounds(@shown.camera()) { none } else { ring }
+}
+
+// The keyboard takes over the ring where that's drawn, or else starts in the middle. No step takes it
+// off the canvas, or any further off.
 fn key_pointer(across: F64 = 0.0, down: F64 = 0.0) -> PointerEvent {
   (width, height) = (F64(@shown.size.x), F64(@shown.size.y))
-  (x, y) = if bench.reach is none { (width / 2.0, height / 2.0) } else { @pointers.last_pixel }
-  PointerEvent { id: -2, x: (x + across).clamp(0.0, width), y: (y + down).clamp(0.0, height) }
+  (x, y) = ring_in_view().map(ring => @shown.pixel_of(ring.at)) else (width / 2.0, height / 2.0)
+  PointerEvent {
+    id: key_id,
+    x: (x + across).clamp(min(x, 0.0), max(x, width)),
+    y: (y + down).clamp(min(y, 0.0), max(y, height)),
+  }
 }
 
 table arrow(key: Str) -> (F64, F64)? {
@@ -116,28 +138,37 @@ fn press_key(event: KeyEvent) {
   } else if arrow(event.key) is some((across, down)) {
     event.prevent_default()
     if event.shift {
+      // The ring keeps its place on the canvas.
+      pointer = key_pointer()
       lift_space()
       move_view(gestures.Motion { x: 0.0, y: 0.0, dx: -across * view_step, dy: -down * view_step })
-
-      move_ring(0.0, 0.0)
+      move_ring(pointer)
     } else {
-      move_ring(across * ring_step, down * ring_step)
+      move_ring(key_pointer(across * ring_step, down * ring_step))
     }
   }
 }
 
-fn move_ring(across: F64, down: F64) {
-  pointer = key_pointer(across, down)
-  obey(@pointers.move(pointer), pointer)
+// The keys go by the ring, and not by the pixel where a pointer last was.
+fn move_ring(pointer: PointerEvent) {
+  lift_space_if_blind()
+  intent = @pointers.move(pointer)
+  if intent is some(:move(_)) and bench.reach is some(ring) {
+    bench.move(ring.at, @shown.point_under(pointer.x, pointer.y))
+  } else {
+    obey(intent, pointer)
+  }
 }
 
-// Nothing is cut until the ring has shown where.
 fn press_space() {
   pointer = key_pointer()
-  obey(
-    if bench.reach is none { @pointers.move(pointer) } else { @pointers.press(pointer) },
-    pointer,
-  )
+  ring = ring_for_space() else return move_ring(pointer)
+  intent = @pointers.press(pointer)
+  if intent == :press { bench.press(ring.at) } else { obey(intent, pointer) }
+}
+
+fn lift_space_if_blind() {
+  if @pointers.holder == key_id and ring_for_space() is none { lift_space() }
 }
 
 fn lift_space() {

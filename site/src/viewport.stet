@@ -38,6 +38,13 @@ pub fn Viewport.point_under(self, x: F64, y: F64) -> Vec2 {
   plane.middle + (share - vec2(0.5, 0.5)) * whole
 }
 
+// The pixel at which a point of the plane is drawn, which may be off the canvas.
+pub fn Viewport.pixel_of(self, point: Vec2) -> (F64, F64) {
+  camera = @camera()
+  pixel = (point - camera.top_left) / camera.size * @size
+  (F64(pixel.x), F64(pixel.y))
+}
+
 pub fn Viewport.camera(self) -> Camera2d {
   top_left = @point_under(0.0, 0.0)
   Camera2d { top_left, size: @point_under(F64(@size.x), F64(@size.y)) - top_left }
