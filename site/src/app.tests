@@ -162,6 +162,24 @@ test "the chart has a title, and labels its highest and lowest counts" {
   expect tab.texts(css(".chart small")) == ["high 13,569", "low 13,533"]
 }
 
+// How far down the chart each point of its line is, from left to right.
+fn chart_depths(tab: BrowserTab) -> List<Int> {
+  points = tab.attribute(css(".chart polyline"), "points") else panic("no line")
+  points.words().list().map(point => point.cut(',').1?.to_int() else panic("not a point"))
+}
+
+test "while paused, the chart ends at a punch's Bonds, and doesn't move on" {
+  set_time_limit(6m)
+  tab = open_page_with(:punch)
+  tab.click("Pause")
+  drag(tab, 72.0, 72.0, 42)
+  expect tab.texts(css(".chart small")) == ["high 13,569", "low 13,533"]
+  depths = chart_depths(tab)
+  expect depths[..depths.size - 1].all(depth => depth == depths[0] < depths[depths.size - 1])
+  wait(600ms)
+  expect chart_depths(tab) == depths
+}
+
 // Bonds, Holes and Pieces.
 fn figures_on(tab: BrowserTab) -> (Int, Int, Int) {
   (figure(tab, "bonds"), figure(tab, "holes"), figure(tab, "pieces"))
