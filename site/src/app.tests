@@ -180,6 +180,39 @@ test "while paused, the chart ends at a punch's Bonds, and doesn't move on" {
   expect chart_depths(tab) == depths
 }
 
+// Whether Bonds is within the labels, and the line ends that far between its top and its bottom.
+// Its points are rounded to whole hundredths of the chart's height.
+fn chart_ends_at_bonds(tab: BrowserTab) -> Bool {
+  [bonds, high, low] = tab.texts(css("#bonds, .chart span"))
+      .filter_map(text => text.replace(",", "").to_int())
+    else return false
+  depths = chart_depths(tab)
+  (some(top), some(bottom), some(end)) =
+    (depths.min(), depths.max(), depths.last()) else return false
+  low <= bonds <= high
+    and ((end - top) * (high - low) - (bottom - top) * (high - bonds)).abs() <= 2 * (high - low)
+}
+
+test "the chart ends at Bonds after every frame, tool, Undo, Quench, Before and specimen" {
+  set_time_limit(6m)
+  tab = open_roaming_page()
+  always(
+    () => chart_ends_at_bonds(tab),
+    () => {
+      wait(300ms)
+      for tool in Tool.all {
+        tab.click(tool.title)
+        drag(tab, 40.0, 50.0, 37)
+      }
+
+      tab.click("Undo")
+      finish_run(tab)
+      wait(300ms)
+      for button in ["Pause", "Before run 1", "After run 1", "Mist"] { tab.click(button) }
+    },
+  )
+}
+
 // Bonds, Holes and Pieces.
 fn figures_on(tab: BrowserTab) -> (Int, Int, Int) {
   (figure(tab, "bonds"), figure(tab, "holes"), figure(tab, "pieces"))

@@ -32,6 +32,8 @@ pub view Readings() {
 }
 
 view Chart() {
+  live chart = bench.lab.world.chart()
+
   <h2 id="chart-title">"Bonds over the last minute"</h2>
   <div class="chart">
     <svg
@@ -40,10 +42,10 @@ view Chart() {
       role="img"
       aria-labelledby="chart-title"
     >
-      <polyline points={bench.lab.world.history.points()}/>
+      <polyline points={@chart.points()}/>
     </svg>
-    <small>"high " <span>{bench.lab.world.history.highest().with_commas()}</span></small>
-    <small>"low " <span>{bench.lab.world.history.lowest().with_commas()}</span></small>
+    <small>"high " <span>{@chart.highest().with_commas()}</span></small>
+    <small>"low " <span>{@chart.lowest().with_commas()}</span></small>
   </div>
 }
 

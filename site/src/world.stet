@@ -120,6 +120,15 @@ pub fn World.take_back(edit self, press: Press) {
   trips.launch(edit @trips, @lattice)
 }
 
+// What the page's chart shows.
+pub fn World.chart(self) -> History {
+  claim result.counts.last() == @lattice.bonds
+  claim result.lowest() <= @lattice.bonds <= result.highest()
+  claim result.counts.starts_with(@history.counts)
+
+  @history
+}
+
 pub fn World.seconds(self) -> F64 { F64(@steps) / F64(steps_per_second) }
 
 // `tries` is how many hops each atom tries in this step. With none, the clock stops too.
