@@ -1680,6 +1680,10 @@ test "Undo fills a punched hole, and keeps the healing that came after it" {
   expect bonds > 13_533
   tab.click("Undo")
   expect_crystal(tab, (bonds + 36, holes - 1, pieces), 577)
+
+  // Only the chart's end has followed Bonds, so the same punch brings the same line back.
+  tab.click("Punch")
+  drag(tab, 72.0, 72.0, 42)
   expect tab.attribute(css(".chart polyline"), "points") == chart
 }
 

@@ -14,6 +14,9 @@ pub fn History.add(edit self, count: Int) {
   @counts.push(count)
 }
 
+// The same past, with one more count at the right edge of the chart.
+pub fn History.followed_by(self, count: Int) -> History { History { counts: @counts + [count] } }
+
 pub fn History.lowest(self) -> Int { @counts.min() else 0 }
 
 pub fn History.highest(self) -> Int { @counts.max() else 0 }

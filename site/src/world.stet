@@ -120,13 +120,14 @@ pub fn World.take_back(edit self, press: Press) {
   trips.launch(edit @trips, @lattice)
 }
 
-// What the page's chart shows.
+// What the page's chart shows: the samples, and then the present count, which may have changed since
+// the last of them.
 pub fn World.chart(self) -> History {
   claim result.counts.last() == @lattice.bonds
   claim result.lowest() <= @lattice.bonds <= result.highest()
   claim result.counts.starts_with(@history.counts)
 
-  @history
+  @history.followed_by(@lattice.bonds)
 }
 
 pub fn World.seconds(self) -> F64 { F64(@steps) / F64(steps_per_second) }
