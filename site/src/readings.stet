@@ -36,7 +36,7 @@ view Chart() {
 
   <h2 id="chart-title">"Bonds over the last minute"</h2>
   <div class="chart">
-    // The box is a little wider than the line, so that its rounded corners don't hide the line's end.
+    // The box is a little wider than the line, so that its corners don't hide the line's end.
     <svg
       viewBox="0 0 {history.length + 6} 100"
       preserveAspectRatio="none"

@@ -7,13 +7,13 @@ pub data Ring { at: Vec2, radius: F32 }
 
 pub fn Ring.quad(self) -> Quad { Quad.square(@at, @radius + 1) }
 
-// Whether any of what's inside the ring is in a camera.
+// Whether any of what's inside the ring is in the camera's view.
 pub fn Ring.reaches(self, camera: Camera2d) -> Bool {
   past = @offset_in(camera) - camera.size / 2
   vec2(max(past.x, 0), max(past.y, 0)).length() < @radius
 }
 
-// Whether all of a view is inside the ring, which then doesn't show.
+// Whether all of the view is inside the ring, which then doesn't show.
 pub fn Ring.surrounds(self, camera: Camera2d) -> Bool {
   (@offset_in(camera) + camera.size / 2).length() < @radius
 }

@@ -110,8 +110,8 @@ fn ring_for_space() -> Ring? {
   if bench.tool != :warm and ring.surrounds(@shown.camera()) { none } else { ring }
 }
 
-// The keyboard takes over the ring where that's drawn, or else starts in the middle. No step takes it
-// off the canvas, or any further off.
+// The keyboard takes over the ring where that's drawn, or else starts in the middle. No step
+// takes it off the canvas, or any further off.
 fn key_pointer(across: F64 = 0.0, down: F64 = 0.0) -> PointerEvent {
   (width, height) = (F64(@shown.size.x), F64(@shown.size.y))
   (x, y) = ring_in_view().map(ring => @shown.pixel_of(ring.at)) else (width / 2.0, height / 2.0)

@@ -33,9 +33,9 @@ pub view Toolbar() {
   </div>
 }
 
-// While the dish is held, Undo acts as soon as it's pressed. A click would come after the dish had lost
-// the focus and let go of Space, and a second finger's tap makes none. If one does follow, it mustn't
-// undo again. The focus stays on the dish, or else a Space that's still held would press this too.
+// While the dish is held, Undo acts as soon as it's pressed. A click would come after the dish had
+// lost the focus and let go of Space, and a second finger's tap makes none. If one does follow, it
+// mustn't undo again. The dish keeps the focus, or else a Space that's held would press this too.
 view UndoButton() {
   var has_undone = false
 

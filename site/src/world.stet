@@ -120,8 +120,8 @@ pub fn World.take_back(edit self, press: Press) {
   trips.launch(edit @trips, @lattice)
 }
 
-// What the page's chart shows: the samples, and then the present count, which may have changed since
-// the last of them.
+// What the page's chart shows: the samples, and then the present count, which may have changed
+// since the last of them.
 pub fn World.chart(self) -> History {
   claim result.counts.last() == @lattice.bonds
   claim result.lowest() <= @lattice.bonds <= result.highest()
