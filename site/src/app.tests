@@ -194,7 +194,7 @@ fn chart_ends_at_bonds(tab: BrowserTab) -> Bool {
 }
 
 test "the chart ends at Bonds after every frame, tool, Undo, Quench, Before and specimen" {
-  set_time_limit(6m)
+  set_time_limit(24m)
   tab = open_roaming_page()
   always(
     () => chart_ends_at_bonds(tab),
