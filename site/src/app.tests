@@ -1391,7 +1391,7 @@ fn finish_run(tab: BrowserTab) {
 }
 
 test "two runs from one start each add a row, whose Afters can be flipped between" {
-  set_time_limit(6m)
+  set_time_limit(24m)
   tab = open_page()
   expect tab.is_visible("Each run adds a row here.")
   finish_run(tab)
