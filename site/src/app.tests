@@ -2153,3 +2153,148 @@ test "on any phone, a swipe from anywhere a finger's width off the dish scrolls,
     }
   }
 }
+
+test "a press that changes its tool is still one press, which one Undo takes back" {
+  set_time_limit(6m)
+  tab = open_page_with(:punch)
+  point_at(tab, 72.0, 42)
+  tab.pointer_down()
+  tab.press("4")
+  point_at(tab, 72.0, 58)
+  tab.pointer_up()
+  expect_crystal(tab, (13_525, 3, 2), 726)
+  tab.click("Undo")
+  expect_fresh(tab)
+  expect not can_undo(tab)
+}
+
+test "Undo ends a press that began as Carve, even once Warm has been chosen" {
+  set_time_limit(6m)
+  tab = open_page_with_hole()
+  tab.click("Carve")
+  point_at(tab, 30.0, 20)
+  tab.pointer_down()
+  point_at(tab, 50.0, 20)
+  expect figures_on(tab) == (13_476, 4, 2)
+  for key in ["1", "ctrl+z"] { tab.press(key) }
+  expect figures_on(tab) == (13_533, 4, 2) and not can_undo(tab)
+
+  undone = readings(tab)
+  point_at(tab, 47.0, 37)
+  wait(1s)
+  expect readings(tab) == undone
+}
+
+test "Build over solid crystal changes nothing, so Undo takes back the press before it" {
+  set_time_limit(6m)
+  tab = open_page_with_hole()
+  tab.click("Build")
+  drag(tab, 55.0, 65.0, 20)
+  expect_crystal(tab, (13_533, 4, 2), 664)
+  tab.click("Undo")
+  expect_fresh(tab)
+  expect not can_undo(tab)
+}
+
+test "a third finger's tap on Undo takes back the press that a late second finger ended" {
+  set_time_limit(6m)
+  tab = open_page_with(:punch)
+  land(tab, 72.0, 42)
+  wait(400ms)
+  land(tab, 90.0, 55, finger: 2)
+  expect figures_on(tab) == (13_533, 4, 2)
+  tab.finger_down("Undo", 10.0, 10.0, finger: 3)
+  tab.finger_up(finger: 3)
+  expect figures_on(tab) == (13_569, 3, 2)
+
+  for finger in [1, 2] { tab.finger_up(finger: finger) }
+  wait(300ms)
+  expect figures_on(tab) == (13_569, 3, 2)
+}
+
+test "the arrows take the ring as far as the canvas's edge, and no further" {
+  set_time_limit(6m)
+  tab = open_page_with(:build)
+  tab.focus(css("canvas"))
+  for _ in 0..each(45, 60) { tab.press("left") }
+  for _ in 0..5 { tab.press("right") }
+  tab.press("space")
+  expect_crystal(tab, (13_558, 3, 3), 568)
+}
+
+test "a punch is as large as the tool size says" {
+  set_time_limit(6m)
+  tab = open_page()
+  for (size, figures, spares) in [("50", (13_552, 4, 2), 596), ("190", (13_501, 3, 2), 890)] {
+    tab.click("Punch")
+    tab.type("Tool size", size)
+    drag(tab, 72.0, 72.0, 42)
+    expect_crystal(tab, figures, spares)
+    tab.click("Undo")
+  }
+}
+
+test "the help gives the odds at the coolest flame and at the hottest" {
+  tab = open_tab("/")
+  tab.type("Flame", "300")
+  tab.click("How it works")
+  expect tab.texts(css(".odds dd")) == ["1 in 6.9", "1 in 15,783", "never", "never"]
+
+  tab.click("Close")
+  tab.type("Flame", "2400")
+  tab.click("How it works")
+  expect tab.texts(css(".odds dd")) == ["1 in 1.3", "1 in 3.3", "1 in 8.8", "1 in 23"]
+}
+
+fn canvas_size(tab: BrowserTab) -> (F64, F64) {
+  box = tab.bounding_box(css("canvas"))
+  (box.width.round(), box.height.round())
+}
+
+test "with a mouse, the canvas has its size in a narrow window and in a short one" {
+  tab = open_tab("/")
+  for (width, height, size) in [(700, 900, (676.0, 525.0)), (844, 390, (540.0, 230.0))] {
+    tab.resize(width, height)
+    expect canvas_size(tab) == size
+  }
+}
+
+test "with a touch screen, the canvas has its size on a tablet, and on phones either way up" {
+  set_time_limit(6m)
+  tab = open_phone(390, 844)
+  for (width, height, size) in [
+    (1024, 768, (662.0, 462.0)),
+    (844, 390, (505.0, 310.0)),
+    (390, 844, (366.0, 225.0)),
+    (320, 568, (296.0, 182.0)),
+  ] {
+    turn_phone(tab, width, height)
+    expect canvas_size(tab) == size
+  }
+}
+
+test "a finger that slides off the dish still holds its press, so a pinch drops its work" {
+  set_time_limit(6m)
+  tab = open_page_with(:carve)
+  fresh = readings(tab)
+  land(tab, 72.0, 42)
+  slide(tab, 72.0, -10)
+  wait(100ms)
+  land(tab, 90.0, 55, finger: 2)
+  for finger in [1, 2] { tab.finger_up(finger: finger) }
+  wait(300ms)
+  expect readings(tab) == fresh and not can_undo(tab)
+}
+
+test "a finger that lands while Space is held stops the tool, and moves the view" {
+  set_time_limit(6m)
+  tab = open_page_with(:pepper)
+  tab.press_in(css("canvas"), "right")
+  tab.key_down("space")
+  wait(100ms)
+  land(tab, 80.0, 44)
+  peppered = figure(tab, "change")
+  slide(tab, 110.0, 44)
+  wait(100ms)
+  expect figure(tab, "change") == peppered < 0 and tab.is_enabled("Zoom out")
+}
