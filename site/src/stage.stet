@@ -71,8 +71,7 @@ fn obey(intent: Intent?, event: PointerEvent) {
   asked = intent else return
   point = @shown.point_under(event.x, event.y)
   match asked {
-    :press if event.touch => bench.touch(point, event.time_stamp)
-    :press => bench.press(point)
+    :press => bench.begin_press(point, if event.touch { event.time_stamp } else { none })
     :move((x, y)) => bench.move(@shown.point_under(x, y), point)
     :release => bench.release()
     :leave => bench.leave()
@@ -164,7 +163,7 @@ fn press_space() {
   pointer = key_pointer()
   ring = ring_for_space() else return move_ring(pointer)
   intent = @pointers.press(pointer)
-  if intent == :press { bench.press(ring.at) } else { obey(intent, pointer) }
+  if intent == :press { bench.begin_press(ring.at, none) } else { obey(intent, pointer) }
 }
 
 fn lift_space_if_blind() {
