@@ -59,18 +59,25 @@ pub fn Lab.load(edit self, specimen: Specimen) {
   @world.load(specimen)
 }
 
-// Does nothing if a press is under way already. Warming isn't undone, so it doesn't count as one.
+// Starts Undo's record of a press, unless it has one. Warming isn't undone, so it needs none.
 pub fn Lab.begin_press(edit self, tool: Tool) {
+  claim identical(self, Lab { ..old self, press: @press })
+  claim if @run is none and old @press is none and tool != :warm {
+    @press is some(press) and identical(press, Press(@world.bed))
+  } else {
+    identical(@press, old @press)
+  }
+
   if @run is none and @press is none and tool != :warm { @press = Press(@world.bed) }
 }
 
 pub fn Lab.apply(edit self, tool: Tool, stroke: Stroke) {
+  require @run is not none or tool == :warm or @press is not none
   claim if old @run is not none { identical(self, old self) }
   claim identical(@results, old @results) and identical(@last_press, old @last_press)
 
   // The press notes each atom that a stroke moves, the first time, and no other.
-  claim if old @run is none and (tool != :warm or old @press is not none) {
-    earlier = (old @press) else Press(old @world.bed)
+  claim if old @press is some(earlier) {
     @press is some(press)
       and identical(press.first_bed, earlier.first_bed)
       and every atom, home in old @world.lattice.homes {
@@ -82,7 +89,6 @@ pub fn Lab.apply(edit self, tool: Tool, stroke: Stroke) {
   }
 
   if @run is not none { return }
-  @begin_press(tool)
   homes = @world.lattice.homes
   @world.apply(tool, stroke)
   if edit @press is some(press) { press.add_stroke(homes, @world.lattice) }

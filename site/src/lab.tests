@@ -20,6 +20,12 @@ fn Lab.is_all_at(self, kelvin: Kelvin) -> Bool { @world.heat.kelvins.all(other =
 
 fn Lab.latest(self) -> Row { @results.rows[0] }
 
+// A stroke of the press that's under way, or else the first of a new one.
+fn Lab.work(edit self, tool: Tool, stroke: Stroke) {
+  @begin_press(tool)
+  @apply(tool, stroke)
+}
+
 fn Lab.run_through(edit self, recipe: Recipe) {
   @start(recipe)
   while @run is not none { @step(cold, none, fast_pace) }
@@ -55,7 +61,7 @@ test "the tools, the flame, the oven and a second Run make no difference to a ru
   left_alone.start(slow_cool)
   meddled.start(slow_cool)
   for tool in Tool.all {
-    meddled.apply(tool, punch)
+    meddled.work(tool, punch)
     meddled.start(quench)
     meddled.step(1000, Flame { at: punch_at, radius: 10, kelvin: 2400 }, slow_pace)
     left_alone.step(cold, none, slow_pace)
@@ -111,12 +117,12 @@ test "a quench leaves a foam, and a slow cool from the same start heals the slab
 test "Before brings back a punched slab and its bed, after work on another specimen" {
   set_time_limit(2m)
   var lab = Lab(1)
-  lab.apply(:punch, punch)
+  lab.work(:punch, punch)
   punched = copy lab.world
   lab.run_through(quench)
   lab.load(:mist)
-  lab.apply(:carve, Stroke { from: vec2(2, 20), to: vec2(126, 40), radius: 5.6 })
-  lab.apply(:build, Stroke { from: vec2(2, 4), to: vec2(60, 4), radius: 1.5 })
+  lab.work(:carve, Stroke { from: vec2(2, 20), to: vec2(126, 40), radius: 5.6 })
+  lab.work(:build, Stroke { from: vec2(2, 4), to: vec2(60, 4), radius: 1.5 })
   for _ in 0..20 { lab.step(800, none, slow_pace) }
 
   lab.bring_back(lab.latest().before)
@@ -158,7 +164,7 @@ test "the rows keep just what the latest six runs began and ended with, whatever
     was = lab.seen()
     if deed is :stop | :choose(_) and began.take() is some(first) { record.push((first, was)) }
     match deed {
-      :cut(tool) => lab.apply(tool, Stroke { ..punch, from: vec2(F32(k * 7 % 128), 20) })
+      :cut(tool) => lab.work(tool, Stroke { ..punch, from: vec2(F32(k * 7 % 128), 20) })
       :warm => lab.step(2400, none, 1.0)
       :choose(specimen) => lab.load(specimen)
       :start => {
@@ -193,13 +199,13 @@ fn Lab.drag(edit self, tool: Tool, row: Int, from_x: F32 = 2, to_x: F32 = 126, m
   var from = vec2(from_x, F32(row) * plane.row_height)
   for k in 0..=moves {
     to = vec2(from_x + (to_x - from_x) * F32(k) / F32(moves), from.y)
-    @apply(tool, Stroke { from, to, radius: tool.radius })
+    @work(tool, Stroke { from, to, radius: tool.radius })
     from = to
   }
 }
 
 fn Lab.make_punch(edit self) {
-  @apply(:punch, punch)
+  @work(:punch, punch)
   @end_press()
 }
 
@@ -341,13 +347,13 @@ test "Undo puts back every atom that it can and moves no other, whatever hops du
   set_time_limit(3m)
   var lab = Lab(1), origins = Map<Int, dish.Site>()
   lab.load(specimen)
-  for stroke in earlier.strokes() { lab.apply(earlier.tool, stroke) }
+  for stroke in earlier.strokes() { lab.work(earlier.tool, stroke) }
   lab.end_press()
 
   first = lab.seen()
   for stroke in path.strokes() {
     homes = lab.world.lattice.homes
-    lab.apply(path.tool, stroke)
+    lab.work(path.tool, stroke)
     for atom, home in homes {
       if lab.world.lattice.homes[atom] != home { _ = origins.get_or_insert(atom, home) }
     }
