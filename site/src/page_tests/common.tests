@@ -1,4 +1,8 @@
 // The helpers that the page's tests share. One that serves a single subject is in that one's file.
+//
+// Most of these tests begin with `set_time_limit`. They play many frames, with a GPU that's only
+// software, or in Chromium, and on a busy machine that can take minutes, where a test usually gets
+// 30 seconds. No helper can do it for them, since it has to be a literal in the test's own block.
 import test_tabs { BoundingBox, BrowserTab, TestColor, becomes_true, css, open_blank_tab, wait }
 import ../tools { Tool }
 
@@ -30,17 +34,10 @@ pub fn open_page_with(tool: Tool) -> BrowserTab {
   tab
 }
 
+// It has the hole that `expect_punched` looks for.
 pub fn open_punched_page() -> BrowserTab {
   tab = open_page_with(:punch)
   expect not can_undo(tab)
-  tab.type("Tool size", "90")
-  drag(tab, 72.0, 72.0, 42)
-  tab
-}
-
-// The punch of a tool at its usual size, which leaves 664 spare atoms.
-pub fn open_page_with_hole() -> BrowserTab {
-  tab = open_page_with(:punch)
   drag(tab, 72.0, 72.0, 42)
   expect figures_on(tab) == (13_533, 4, 2)
   tab
@@ -80,10 +77,14 @@ pub fn point_at(tab: BrowserTab, x: F64, row: Int) {
   tab.point_at(css("canvas"), left, top)
 }
 
-pub fn drag(tab: BrowserTab, from_x: F64, to_x: F64, row: Int) {
+// Drags the mouse along a row, in some equal moves.
+pub fn drag(tab: BrowserTab, from_x: F64, to_x: F64, row: Int, moves: Int = 1) {
   point_at(tab, from_x, row)
   tab.pointer_down()
-  point_at(tab, to_x, row)
+  for k in 1..=moves {
+    point_at(tab, from_x + (to_x - from_x) * F64(k) / F64(moves), row)
+  }
+
   tab.pointer_up()
 }
 
@@ -102,6 +103,12 @@ pub fn slide(tab: BrowserTab, x: F64, row: Int, right: F64 = 0.0, finger: Int = 
 pub fn spread(tab: BrowserTab, x: F64, row: Int) {
   land(tab, x, row, right: 80.0, finger: 2)
   slide(tab, x, row, right: 200.0, finger: 2)
+}
+
+// Taps Undo while other fingers stay down.
+pub fn tap_undo(tab: BrowserTab, finger: Int) {
+  tab.finger_down("Undo", 10.0, 10.0, finger: finger)
+  tab.finger_up(finger: finger)
 }
 
 // The wheel turns where the pointer is, which has to be over the canvas.
@@ -170,7 +177,7 @@ pub fn expect_fresh(tab: BrowserTab) {
   expect tab.texts(css("#change")) == ["+0"]
 }
 
-pub fn expect_punched(tab: BrowserTab) { expect_crystal(tab, (13_533, 4, 2), 650) }
+pub fn expect_punched(tab: BrowserTab) { expect_crystal(tab, (13_533, 4, 2), 664) }
 
 pub fn color_of(tab: BrowserTab, x: F64, row: Int) -> TestColor {
   (left, top) = pixel_of(tab, x, F64(row))

@@ -1,7 +1,7 @@
 // How the page fits a window, with a mouse.
-import test_tabs { BoundingBox, css, open_tab, wait }
+import test_tabs { css, open_tab, wait }
 import ./common {
-  can_undo, canvas_size, drag, is_inside, open_page, open_page_with, set_recipe, spare,
+  can_undo, canvas_size, drag, is_inside, open_page, open_page_with, set_recipe, spare, window_of,
 }
 
 with test_tabs
@@ -67,7 +67,7 @@ test "Undo is in sight with the dish, which keeps its size as it's used" {
   for (width, height) in [(320, 568), (390, 800), (761, 600), (1100, 680)] {
     tab.resize(width, height)
     wait(50ms)
-    window = BoundingBox { x: 0.0, y: 0.0, width: F64(width), height: F64(height) }
+    window = window_of(width, height)
     (canvas, button) = (tab.bounding_box(css("canvas")), tab.bounding_box("Undo"))
     expect is_inside(canvas, window) and is_inside(button, window)
     if width == 1100 { expect button.y == tab.bounding_box("Warm").y }
@@ -83,7 +83,7 @@ test "at 1100 by 680, the dish is in sight with a run's progress, and then with 
   set_time_limit(6m)
   tab = open_tab("/")
   tab.resize(1100, 680)
-  window = BoundingBox { x: 0.0, y: 0.0, width: 1100.0, height: 680.0 }
+  window = window_of(1100, 680)
   set_recipe(tab, 2400, 50_000, 200_000)
   for number in 1..=7 {
     // That scrolls down to the oldest row.

@@ -92,7 +92,7 @@ fn chart_ends_at_bonds(tab: BrowserTab) -> Bool {
 }
 
 test "the chart ends at Bonds after every frame, tool, Undo, Quench, Before and specimen" {
-  set_time_limit(24m)
+  set_time_limit(24m)  // It reads the chart after every frame of a whole run.
   tab = open_roaming_page()
   always(
     () => chart_ends_at_bonds(tab),

@@ -15,7 +15,7 @@ fn changes_since(tab: BrowserTab, before: [Text]) -> List<Text> {
 }
 
 test "two runs from one start each add a row, whose Afters can be flipped between" {
-  set_time_limit(24m)
+  set_time_limit(24m)  // It plays two whole runs.
   tab = open_page()
   expect tab.is_visible("Each run adds a row here.")
   finish_run(tab)

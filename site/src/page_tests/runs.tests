@@ -8,7 +8,7 @@ import ./common {
 
 with test_tabs
 
-test "the presets fill in the recipe, which offers just the ticket's values" {
+test "the presets fill in the recipe, which offers each value in its ranges and no other" {
   tab = open_tab("/")
   set_recipe(tab, 300, 50_000, 200_000)
   expect recipe_on(tab) == ["300", "50000", "200000"]

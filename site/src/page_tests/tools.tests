@@ -71,23 +71,15 @@ test "the oven warms the whole dish, at the pace that's chosen" {
   expect_figures_agree(tab)
 }
 
-// Drags along a row from one side of the dish to the other, in steps of two atoms.
-fn sweep(tab: BrowserTab, row: Int) {
-  point_at(tab, 2.0, row)
-  tab.pointer_down()
-  for x in 4..=126 by 2 { point_at(tab, F64(x), row) }
-  tab.pointer_up()
-}
-
 test "Build shows how many atoms are spare, and says when the bed is empty" {
   set_time_limit(6m)
   tab = open_page()
   expect spare(tab) == ""
   tab.click("Build")
   expect spare(tab) == "577 spare atoms."
-  sweep(tab, 3)
+  drag(tab, 2.0, 126.0, 3, moves: 62)
   expect spare(tab) == "197 spare atoms."
-  sweep(tab, 7)
+  drag(tab, 2.0, 126.0, 7, moves: 62)
   expect spare(tab) == "The bed is empty."
 
   tab.press("r")

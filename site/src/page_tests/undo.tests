@@ -2,8 +2,8 @@
 import test_tabs { css, wait }
 import ./common {
   can_undo, drag, expect_crystal, expect_fresh, expect_punched, figure, figures_on, land, look,
-  open_page, open_page_with, open_page_with_hole, open_punched_page, point_at, readings, run_for,
-  seen_at, spare, spread,
+  open_page, open_page_with, open_punched_page, point_at, readings, run_for, seen_at, spare, spread,
+  tap_undo,
 }
 
 with test_tabs
@@ -11,7 +11,6 @@ with test_tabs
 test "Undo takes back a punch, by its button or its keys, and while paused" {
   set_time_limit(6m)
   tab = open_page()
-  tab.type("Tool size", "90")
   for way in ["Undo", "ctrl+z", "meta+z", "paused"] {
     expect not can_undo(tab)
     if way == "paused" { tab.click("Pause") }
@@ -54,10 +53,7 @@ test "a drag of twenty moves is undone at once" {
   tab.click("Build")
   heaped = (readings(tab), spare(tab))
   tab.click("Carve")
-  point_at(tab, 2.0, 32)
-  tab.pointer_down()
-  for k in 1..=20 { point_at(tab, 2.0 + 6.2 * F64(k), 32) }
-  tab.pointer_up()
+  drag(tab, 2.0, 126.0, 32, moves: 20)
   tab.click("Build")
   expect spare(tab) != heaped.1
   tab.click("Undo")
@@ -132,7 +128,7 @@ test "neither a punch of empty space nor a pinch uses up the step, and the view 
 
 test "Undo takes back just a Build over spare atoms, even after presses that changed nothing" {
   set_time_limit(6m)
-  tab = open_page_with_hole()
+  tab = open_punched_page()
   tab.click("Build")
   drag(tab, 20.0, 40.0, 87)
   expect_crystal(tab, (13_533, 4, 2), 596)
@@ -143,16 +139,16 @@ test "Undo takes back just a Build over spare atoms, even after presses that cha
   }
 
   tab.click("Undo")
-  expect_crystal(tab, (13_533, 4, 2), 664)
+  expect_punched(tab)
   expect not can_undo(tab)
 }
 
 test "Build over solid crystal changes nothing, so Undo takes back the press before it" {
   set_time_limit(6m)
-  tab = open_page_with_hole()
+  tab = open_punched_page()
   tab.click("Build")
   drag(tab, 55.0, 65.0, 20)
-  expect_crystal(tab, (13_533, 4, 2), 664)
+  expect_punched(tab)
   tab.click("Undo")
   expect_fresh(tab)
   expect not can_undo(tab)
@@ -165,8 +161,7 @@ test "a third finger's tap on Undo takes back the press that a late second finge
   wait(400ms)
   land(tab, 90.0, 55, finger: 2)
   expect figures_on(tab) == (13_533, 4, 2)
-  tab.finger_down("Undo", 10.0, 10.0, finger: 3)
-  tab.finger_up(finger: 3)
+  tap_undo(tab, 3)
   expect figures_on(tab) == (13_569, 3, 2)
 
   for finger in [1, 2] { tab.finger_up(finger: finger) }

@@ -2,7 +2,7 @@
 import test_tabs { BrowserTab, css, wait }
 import ./common {
   can_undo, drag, expect_fresh, expect_punched, figure, figures_on, land, open_page, open_page_with,
-  open_page_with_hole, open_punched_page, point_at, readings, slide,
+  open_punched_page, point_at, readings, slide, tap_undo,
 }
 
 with test_tabs
@@ -69,7 +69,7 @@ test "Undo ends a press of Space, but not a press of Warm" {
 
 test "Undo ends a press that began as Warm, as soon as another tool has been chosen" {
   set_time_limit(6m)
-  tab = open_page_with_hole()
+  tab = open_punched_page()
   tab.click("Warm")
   point_at(tab, 64.0, 6)
   tab.pointer_down()
@@ -81,7 +81,7 @@ test "Undo ends a press that began as Warm, as soon as another tool has been cho
 
 test "Undo ends a press that began as Carve, even once Warm has been chosen" {
   set_time_limit(6m)
-  tab = open_page_with_hole()
+  tab = open_punched_page()
   tab.click("Carve")
   point_at(tab, 30.0, 20)
   tab.pointer_down()
@@ -115,7 +115,7 @@ test "Undo drops a finger's waiting work, and leaves the press before it alone" 
 
 test "a click on Undo while Space is held takes back that press, and not the one before" {
   set_time_limit(6m)
-  tab = open_page_with_hole()
+  tab = open_punched_page()
   point_at(tab, 64.0, 6)
   tab.key_down("space")
   tab.click("Undo")
@@ -132,8 +132,7 @@ test "a tap on Undo takes back the press that another finger or the mouse is mak
   land(tab, 72.0, 42)
   wait(300ms)
   expect figure(tab, "change") < 0
-  tab.finger_down("Undo", 10.0, 10.0, finger: 2)
-  tab.finger_up(finger: 2)
+  tap_undo(tab, 2)
   slide(tab, 60.0, 42)
   tab.finger_up()
   expect figures_on(tab) == (13_569, 3, 2) and tab.is_disabled("Zoom out")
@@ -154,11 +153,10 @@ test "a tap on Undo takes back the press that another finger or the mouse is mak
 
 test "Undo heeds each tap of a second finger, whichever finger lifts first" {
   set_time_limit(6m)
-  tab = open_page_with_hole()
+  tab = open_punched_page()
   land(tab, 64.0, 6)
   for figures in [(13_533, 4, 2), (13_569, 3, 2)] {
-    tab.finger_down("Undo", 10.0, 10.0, finger: 2)
-    tab.finger_up(finger: 2)
+    tap_undo(tab, 2)
     expect figures_on(tab) == figures
   }
 
@@ -212,10 +210,7 @@ fn Holder.let_go(self, tab: BrowserTab) {
 fn Ending.end(self, tab: BrowserTab) {
   match self {
     :click => tab.click("Undo")
-    :tap => {
-      tab.finger_down("Undo", 10.0, 10.0, finger: 2)
-      tab.finger_up(finger: 2)
-    }
+    :tap => tap_undo(tab, 2)
     :keys => tab.press("ctrl+z")
     :enter => tab.press_in("Undo", "enter")
     :start_over => tab.press("r")
