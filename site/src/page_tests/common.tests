@@ -105,6 +105,58 @@ pub fn spread(tab: BrowserTab, x: F64, row: Int) {
   slide(tab, x, row, right: 200.0, finger: 2)
 }
 
+// What holds a press on the dish, for the tests that try more than one. Its places are pixels.
+pub type Holder = mouse | finger | space
+
+// Space presses where the ring is, so the test has to have put that there.
+pub fn Holder.press(self, tab: BrowserTab, at: (F64, F64)) {
+  match self {
+    :mouse => {
+      tab.point_at(css("canvas"), at.0, at.1)
+      tab.pointer_down()
+    }
+    :finger => tab.finger_down(css("canvas"), at.0, at.1)
+    :space => {
+      tab.focus(css("canvas"))
+      tab.key_down("space")
+    }
+  }
+}
+
+// A test's finger always slides in eight moves, and the mouse makes `moves`. The arrows go as near
+// as their steps of 10 pixels allow.
+pub fn Holder.move(self, tab: BrowserTab, from: (F64, F64), to: (F64, F64), moves: Int = 1) {
+  (across, down) = (to.0 - from.0, to.1 - from.1)
+  match self {
+    :mouse => for k in 1..=moves {
+      share = F64(k) / F64(moves)
+      tab.point_at(css("canvas"), from.0 + across * share, from.1 + down * share)
+    }
+    :finger => tab.finger_move(css("canvas"), to.0, to.1)
+    :space => for (key, pixels) in [
+      ("left", -across),
+      ("right", across),
+      ("up", -down),
+      ("down", down),
+    ] {
+      for _ in 0..(pixels / 10.0).round().to_int_clamped(0, 100) { tab.press(key) }
+    }
+  }
+}
+
+// A key that's held down repeats.
+pub fn Holder.hold_on(self, tab: BrowserTab) {
+  if self == :space { tab.key_repeat("space") }
+}
+
+pub fn Holder.let_go(self, tab: BrowserTab) {
+  match self {
+    :mouse => tab.pointer_up()
+    :finger => tab.finger_up()
+    :space => tab.key_up("space")
+  }
+}
+
 // Taps Undo while other fingers stay down.
 pub fn tap_undo(tab: BrowserTab, finger: Int) {
   tab.finger_down("Undo", 10.0, 10.0, finger: finger)

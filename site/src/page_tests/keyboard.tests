@@ -4,8 +4,8 @@ import test_tabs { BrowserTab, css, open_tab, wait }
 import extra/gestures
 import ../tools { Tool }
 import ./common {
-  close_in_step, expect_crystal, figure, look, open_page, open_page_with, pixel_of, point_at,
-  readings, run_for, turn_wheel,
+  Holder, close_in_step, expect_crystal, figure, look, open_page, open_page_with, pixel_of,
+  point_at, readings, run_for, turn_wheel,
 }
 
 with test_tabs
@@ -31,22 +31,23 @@ test "the keyboard alone can reach the dish, and punch a hole" {
 
 // Drags from the middle of the canvas across the longest scratch, 10 pixels at a time, and then
 // moves on without pressing.
-fn readings_after_path(tool: Tool, by_keys: Bool) -> List<Text> {
+fn readings_after_path(tool: Tool, holder: Holder) -> List<Text> {
   began = Clock.monotonic()
   tab = open_page_with(tool)
 
   // The page measures its canvas in whole pixels.
   box = tab.bounding_box(css("canvas"))
   var at = (box.width.round() / 2.0, box.height.round() / 2.0)
-  if by_keys { tab.focus(css("canvas")) }
-  for k, key in "left left left up up up up up up up up right down right".words().list() {
-    at.0 += F64(10 * (Int(key == "right") - Int(key == "left")))
-    at.1 += F64(10 * (Int(key == "down") - Int(key == "up")))
-    if by_keys { tab.press(key) } else { tab.point_at(css("canvas"), at.0, at.1) }
+  tab.focus(css("canvas"))
+  for k, way in "left left left up up up up up up up up right down right".words().list() {
+    from = at
+    at.0 += F64(10 * (Int(way == "right") - Int(way == "left")))
+    at.1 += F64(10 * (Int(way == "down") - Int(way == "up")))
+    holder.move(tab, from, at)
     match k {
-      0 => if by_keys { tab.key_down("space") } else { tab.pointer_down() }
-      4 if by_keys => tab.key_repeat("space")
-      12 => if by_keys { tab.key_up("space") } else { tab.pointer_up() }
+      0 => holder.press(tab, at)
+      4 => holder.hold_on(tab)
+      12 => holder.let_go(tab)
       else => {}
     }
 
@@ -60,7 +61,7 @@ fn readings_after_path(tool: Tool, by_keys: Bool) -> List<Text> {
 test "the keyboard leaves the same crystal as the mouse does, with every tool" {
   set_time_limit(6m)
   tool = each(Tool.all)
-  expect readings_after_path(tool, true) == readings_after_path(tool, false)
+  expect readings_after_path(tool, :space) == readings_after_path(tool, :mouse)
 }
 
 test "the arrows take the ring as far as the canvas's edge, and no further" {

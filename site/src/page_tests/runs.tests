@@ -2,8 +2,8 @@
 import test_tabs { css, open_tab, wait }
 import ../tools { Tool }
 import ./common {
-  close_in_step, drag, figure, figures_on, land, open_page, open_page_with, point_at, progress,
-  readings, recipe_on, row_on, set_recipe,
+  Holder, close_in_step, drag, figure, figures_on, land, open_page, open_page_with, pixel_of,
+  point_at, progress, readings, recipe_on, row_on, set_recipe,
 }
 
 with test_tabs
@@ -120,17 +120,11 @@ test "a press that spans a run's start or its end does nothing once it's over" {
 }
 
 // The run is stopped before its first step, so what's shown is what it began with.
-fn readings_at_start(tool: Tool, by_finger: Bool) -> List<Text> {
+fn readings_at_start(tool: Tool, holder: Holder) -> List<Text> {
   began = Clock.monotonic()
   tab = open_page_with(tool)
   tab.type("Flame", "2400")
-  if by_finger {
-    land(tab, 47.0, 37)
-  } else {
-    point_at(tab, 47.0, 37)
-    tab.pointer_down()
-  }
-
+  holder.press(tab, pixel_of(tab, 47.0, 37.0))
   wait(150ms)
   for button in ["Run", "Stop"] { tab.press_in(button, "enter") }
   wait(300ms)
@@ -141,5 +135,5 @@ fn readings_at_start(tool: Tool, by_finger: Bool) -> List<Text> {
 test "Run first does a finger's waiting work, so it starts from what the mouse would have left" {
   set_time_limit(6m)
   tool = each(Tool.punch, Tool.pepper, Tool.warm)
-  expect readings_at_start(tool, true) == readings_at_start(tool, false)
+  expect readings_at_start(tool, :finger) == readings_at_start(tool, :mouse)
 }

@@ -3,8 +3,8 @@ import random
 import test_tabs { css, wait }
 import ../tools { Tool }
 import ./common {
-  can_undo, close_in_step, drag, figure, land, look, open_page, open_page_with, point_at, readings,
-  run_for, seen_at, slide, spread,
+  Holder, can_undo, close_in_step, drag, figure, land, look, open_page, open_page_with, point_at,
+  readings, run_for, seen_at, slide, spread,
 }
 
 with test_tabs
@@ -53,34 +53,22 @@ fn up_to(edit rng: random.Rng, most: Duration) -> Duration {
 }
 
 // Makes some taps and drags, brief and long, which are drawn by the tool's number.
-fn readings_after_strokes(tool: Tool, by_finger: Bool) -> List<Text> {
+fn readings_after_strokes(tool: Tool, holder: Holder) -> List<Text> {
   began = Clock.monotonic()
   tab = open_page_with(tool)
   var rng = random.new(u64(Int(tool)))
   for slides in [0, 1, 3] {
     var at = any_pixel(edit rng)
-    if by_finger {
-      tab.finger_down(css("canvas"), at.0, at.1)
-    } else {
-      tab.point_at(css("canvas"), at.0, at.1)
-      tab.pointer_down()
-    }
-
+    holder.press(tab, at)
     for _ in 0..slides {
       wait(90ms + up_to(edit rng, 30ms))
-
-      // A test's finger slides in eight moves, so the mouse makes the same eight.
-      (across, down) = (F64(rng.below(13) - 6), F64(rng.below(9) - 4))
-      for _ in 0..8 {
-        at = (at.0 + across, at.1 + down)
-        if not by_finger { tab.point_at(css("canvas"), at.0, at.1) }
-      }
-
-      if by_finger { tab.finger_move(css("canvas"), at.0, at.1) }
+      to = (at.0 + F64(8 * (rng.below(13) - 6)), at.1 + F64(8 * (rng.below(9) - 4)))
+      holder.move(tab, at, to, moves: 8)
+      at = to
     }
 
     wait(up_to(edit rng, 100ms))
-    if by_finger { tab.finger_up() } else { tab.pointer_up() }
+    holder.let_go(tab)
 
     // Atoms go on hopping until the warmth has faded.
     wait(if tool == :warm { 2400ms } else { up_to(edit rng, 100ms) })
@@ -94,7 +82,7 @@ fn readings_after_strokes(tool: Tool, by_finger: Bool) -> List<Text> {
 test "one finger leaves the same crystal as the mouse does, however it taps or drags" {
   set_time_limit(6m)
   tool = each(Tool.all)
-  expect readings_after_strokes(tool, true) == readings_after_strokes(tool, false)
+  expect readings_after_strokes(tool, :finger) == readings_after_strokes(tool, :mouse)
 }
 
 fn readings_after_scratch(mouse_strays: Bool, clicks: Bool = false) -> List<Text> {

@@ -1,8 +1,8 @@
 // Undo or a new specimen, while the mouse, a finger or Space is still down.
 import test_tabs { BrowserTab, css, wait }
 import ./common {
-  can_undo, drag, expect_fresh, expect_punched, figure, figures_on, land, open_page, open_page_with,
-  open_punched_page, point_at, readings, slide, tap_undo,
+  Holder, can_undo, drag, expect_fresh, expect_punched, figure, figures_on, land, open_page,
+  open_page_with, open_punched_page, pixel_of, point_at, readings, slide, tap_undo,
 }
 
 with test_tabs
@@ -171,41 +171,14 @@ test "Undo heeds each tap of a second finger, whichever finger lifts first" {
   expect_fresh(tab)
 }
 
-type Holder = mouse | finger | space
+// Moves down the middle of the dish from one row to another, and waits for a finger's work to show.
+fn descend(tab: BrowserTab, holder: Holder, from_row: F64, to_row: F64) {
+  holder.hold_on(tab)
+  holder.move(tab, pixel_of(tab, 64.0, from_row), pixel_of(tab, 64.0, to_row))
+  if holder == :finger { wait(270ms) }
+}
 
 type Ending = click | tap | keys | enter | start_over | specimen
-
-// Presses just above the slab, where Carve reaches no atom.
-fn Holder.press(self, tab: BrowserTab) {
-  if self == :finger { return land(tab, 64.0, 9) }
-  point_at(tab, 64.0, 9)
-  if self == :mouse { return tab.pointer_down() }
-  tab.focus(css("canvas"))
-  tab.key_down("space")
-}
-
-// Moves down by about four rows, to `row`, and waits for a finger's work to show.
-fn Holder.descend(self, tab: BrowserTab, row: Int) {
-  match self {
-    :mouse => point_at(tab, 64.0, row)
-    :finger => {
-      slide(tab, 64.0, row)
-      wait(270ms)
-    }
-    :space => {
-      tab.key_repeat("space")
-      for _ in 0..2 { tab.press("down") }
-    }
-  }
-}
-
-fn Holder.let_go(self, tab: BrowserTab) {
-  match self {
-    :mouse => tab.pointer_up()
-    :finger => tab.finger_up()
-    :space => tab.key_up("space")
-  }
-}
 
 fn Ending.end(self, tab: BrowserTab) {
   match self {
@@ -231,14 +204,16 @@ test "however a press is held, Undo or a specimen ends it, and Undo takes back n
       drag(tab, 72.0, 72.0, 42)
       punched = readings(tab)
 
+      // The press is just above the slab, where Carve reaches no atom.
       tab.press(first_key)
-      holder.press(tab)
+      point_at(tab, 64.0, 9)
+      holder.press(tab, pixel_of(tab, 64.0, 9.0))
       tab.press("4")
-      if cuts { holder.descend(tab, 13) }
+      if cuts { descend(tab, holder, 9.0, 13.0) }
       expect (readings(tab) != punched) == cuts
 
       ending.end(tab)
-      holder.descend(tab, 17)
+      descend(tab, holder, if cuts { 13.0 } else { 9.0 }, 17.0)
       holder.let_go(tab)
       is_undo = ending is not :start_over | :specimen
       expect readings(tab) == if is_undo { punched } else { fresh }
