@@ -1,16 +1,14 @@
 // The canvas. It passes the pointer to the bench, steps the world, and draws it on each frame.
 import browser
-import gpu
 import graphics
 import extra/gestures
-import extra/zoomable/buttons
 import ./bench
+import ./device
 import ./hand { Hand, Intent }
-import ./lattice { Lattice }
+import ./lens
 import ./picture
 import ./ring { Ring }
 import ./settings
-import ./viewport { Viewport }
 import ./world
 
 const step_ms = 1000.0 / F64(world.steps_per_second)
@@ -23,28 +21,12 @@ const view_step = 50.0
 const key_id = -2
 
 var screen: HTMLCanvasElement? = none
-var has_gpu: Bool? = none
-var shown = Viewport()
 var pointers = Hand()
 
 pub live is_held = @pointers.is_down()
 
-// A browser may take its GPU away, as after a long sleep, and then have none for a while. The atoms
-// are on the CPU, so they outlast that.
-task find_gpu {
-  loop {
-    @has_gpu = await gpu.start()
-    if @has_gpu == true {
-      await gpu.lost()
-      @has_gpu = none
-    }
-
-    await sleep(2s)
-  }
-}
-
 task play {
-  run while @has_gpu == true and @screen is some(canvas)
+  run while device.has_gpu == true and @screen is some(canvas)
 
   var last_frame = await Window.next_frame(), unspent = step_ms / 2.0
   loop {
@@ -62,58 +44,42 @@ task play {
     }
 
     graphics.resize_to_display(canvas)
-    @shown.resize(F64(canvas.client_width), F64(canvas.client_height))
-    picture.draw(canvas, bench.lab.world, @shown.camera(), bench.reach, settings.shows_bonds)
+    lens.resize(F64(canvas.client_width), F64(canvas.client_height))
+    picture.draw(canvas, bench.lab.world, lens.shown.camera(), bench.reach, settings.shows_bonds)
   }
 }
 
 fn obey(intent: Intent?, event: PointerEvent) {
   asked = intent else return
-  point = @shown.point_under(event.x, event.y)
+  point = lens.shown.point_under(event.x, event.y)
   match asked {
     :press => bench.begin_press(point, if event.touch { event.time_stamp } else { none })
-    :move((x, y)) => bench.move(@shown.point_under(x, y), point)
+    :move((x, y)) => bench.move(lens.shown.point_under(x, y), point)
     :release => bench.release()
     :leave => bench.leave()
     :interrupt => bench.interrupt(event.time_stamp)
-    :pan(motion) => move_view(motion)
+    :pan(motion) => lens.move_view(motion)
   }
-}
-
-fn move_view(motion: gestures.Motion) {
-  bench.end_tour()
-  @shown.follow(motion)
-}
-
-fn zoom_by(scale: F64) {
-  bench.end_tour()
-  @shown.zoom_by(scale)
-}
-
-fn turn_wheel(event: PointerEvent) {
-  claim never uses Lattice.move
-
-  move_view(gestures.wheel(event, always_zooms: true))
 }
 
 // The ring keeps to its point of the plane, so the view may have left it behind.
 fn ring_in_view() -> Ring? {
   ring = try bench.reach
-  if @has_gpu == true and ring.reaches(@shown.camera()) { ring } else { none }
+  if device.has_gpu == true and ring.reaches(lens.shown.camera()) { ring } else { none }
 }
 
 // Nothing is cut unless the ring shows where. Warm cuts nothing, and close up its ring may be wider
 // than the view.
 fn ring_for_space() -> Ring? {
   ring = try ring_in_view()
-  if bench.tool != :warm and ring.surrounds(@shown.camera()) { none } else { ring }
+  if bench.tool != :warm and ring.surrounds(lens.shown.camera()) { none } else { ring }
 }
 
 // The keyboard takes over the ring where that's drawn, or else starts in the middle. No step
 // takes it off the canvas, or any further off.
 fn key_pointer(across: F64 = 0.0, down: F64 = 0.0) -> PointerEvent {
-  (width, height) = (F64(@shown.size.x), F64(@shown.size.y))
-  (x, y) = ring_in_view().map(ring => @shown.pixel_of(ring.at)) else (width / 2.0, height / 2.0)
+  (width, height) = (F64(lens.shown.size.x), F64(lens.shown.size.y))
+  (x, y) = ring_in_view().map(ring => lens.shown.pixel_of(ring.at)) else (width / 2.0, height / 2.0)
   PointerEvent {
     id: key_id,
     x: (x + across).clamp(min(x, 0.0), max(x, width)),
@@ -140,7 +106,13 @@ fn press_key(event: KeyEvent) {
       // The ring keeps its place on the canvas.
       pointer = key_pointer()
       lift_space()
-      move_view(gestures.Motion { x: 0.0, y: 0.0, dx: -across * view_step, dy: -down * view_step })
+      lens.move_view(gestures.Motion {
+        x: 0.0,
+        y: 0.0,
+        dx: -across * view_step,
+        dy: -down * view_step,
+      })
+
       move_ring(pointer)
     } else {
       move_ring(key_pointer(across * ring_step, down * ring_step))
@@ -153,7 +125,7 @@ fn move_ring(pointer: PointerEvent) {
   lift_space_if_blind()
   intent = @pointers.move(pointer)
   if intent is some(:move(_)) and bench.reach is some(ring) {
-    bench.move(ring.at, @shown.point_under(pointer.x, pointer.y))
+    bench.move(ring.at, lens.shown.point_under(pointer.x, pointer.y))
   } else {
     obey(intent, pointer)
   }
@@ -196,7 +168,7 @@ pub view Stage() {
       on.pointercancel={obey(@pointers.lift(event), event)}
       on.pointerleave={obey(@pointers.leave(event), event)}
       on.contextmenu.prevent={}
-      on.wheel.prevent={turn_wheel(event)}
+      on.wheel.prevent={lens.turn_wheel(event)}
       on.keydown={press_key(event)}
       on.keyup={if event.key == " " { lift_space() }}
       on.blur={lose_focus()}
@@ -204,18 +176,6 @@ pub view Stage() {
     <p id="keys-hint">
       "Arrows move the ring. Hold Space to use the tool. Shift and arrows move the view."
     </p>
-    if @has_gpu == false { <p role="alert">"This page needs WebGPU."</p> }
-  </div>
-}
-
-pub view ZoomButtons() {
-  live scale = @shown.zoom.scale
-
-  <div class="zoom">
-    <buttons.Buttons
-      can_zoom_in={@scale < viewport.most_zoom}
-      can_zoom_out={@scale > 1.0}
-      on.zoom={zoom_by(value)}
-    />
+    if device.has_gpu == false { <p role="alert">"This page needs WebGPU."</p> }
   </div>
 }

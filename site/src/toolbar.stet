@@ -1,8 +1,11 @@
-// The row of tools under the dish.
+// The row under the dish: the tools, Undo and the zoom buttons.
 import icons { Icon }
+import extra/zoomable/buttons
 import ./bench
-import ./stage { ZoomButtons }
+import ./lens
+import ./stage
 import ./tools { Tool }
+import ./viewport
 
 pub view Toolbar() {
   <div class="toolbar">
@@ -59,6 +62,18 @@ view UndoButton() {
   >
     <Icon name={icons.undo_2}/>"Undo"
   </button>
+}
+
+view ZoomButtons() {
+  live scale = lens.shown.zoom.scale
+
+  <div class="zoom">
+    <buttons.Buttons
+      can_zoom_in={@scale < viewport.most_zoom}
+      can_zoom_out={@scale > 1.0}
+      on.zoom={lens.zoom_by(value)}
+    />
+  </div>
 }
 
 // Both wordings are short, since a second line would resize the dish in the middle of a drag.
