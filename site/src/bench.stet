@@ -28,7 +28,7 @@ pub live is_running = @lab.run is not none
 pub live can_undo = @lab.can_undo()
 
 live radius = radius_of(@tool)
-pub live reach = @pointer.map(at => Ring { at, radius: @radius })
+pub live ring = @pointer.map(at => Ring { at, radius: @radius })
 
 fn radius_of(choice: Tool) -> F32 { choice.radius * F32(settings.size_percent) / 100 }
 

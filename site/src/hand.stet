@@ -2,15 +2,8 @@
 // A second finger or any other button moves the view.
 import extra/gestures
 
-// `move` gives the pixel that the pointer came from. `interrupt` ends a press in order to move the
-// view, which each `pan` then does.
-pub type Intent =
-  | press
-  | move(from: (F64, F64))
-  | release
-  | leave
-  | interrupt
-  | pan(gestures.Motion)
+// `interrupt` ends a press in order to move the view, which each `pan` then does.
+pub type Intent = press | move | release | leave | interrupt | pan(gestures.Motion)
 
 pub type Hand {
   pointers: gestures.Pointers = gestures.Pointers.new(),
@@ -19,7 +12,7 @@ pub type Hand {
   pub readonly holder: Int? = none,
   // Where the pointer last was. It's kept as a pixel, since the view may shift under a drag, and a
   // stroke from its old point of the plane would cut across everything between.
-  last_pixel: (F64, F64) = (0.0, 0.0),
+  pub readonly last_pixel: (F64, F64) = (0.0, 0.0),
 }
 
 pub fn Hand.new() -> Hand { Hand {} }
@@ -46,7 +39,9 @@ pub fn Hand.move(edit self, event: PointerEvent) -> Intent? {
     return :interrupt
   }
 
-  if @is_panning { :pan(try motion) } else { :move(replace(edit @last_pixel, (event.x, event.y))) }
+  if @is_panning { return :pan(try motion) }
+  @last_pixel = (event.x, event.y)
+  :move
 }
 
 pub fn Hand.lift(edit self, event: PointerEvent) -> Intent? {

@@ -67,9 +67,14 @@ test "the tool follows just the pointer that holds it, whatever the buttons and 
     x += 20.0
     for id in 0..3 {
       if id != 0 and not down.any(other => other.id == id) { continue }
+      from = hand.last_pixel
       moved = hand.move(PointerEvent { x, id, touch: id != 0, button: no_button })
       if worker is some(holder) {
-        expect if id == holder.id { moved == Intent.move((x - 20.0, 0.0)) } else { moved is none }
+        expect if id == holder.id {
+          moved == :move and from == (x - 20.0, 0.0)
+        } else {
+          moved is none
+        }
       }
     }
   }

@@ -39,7 +39,7 @@ pub fn draw(
     draw_edges(edit pass, edges, blur)
     draw_balls(edit pass, atoms.filter(ball => ball.is_flying), blur)
     pass.fill_with_alpha(:add, pixel => pixel.sample(halos, pixel.uv).rgb().with_alpha(haze))
-    if ring is some(reach) { draw_ring(edit pass, reach, blur) }
+    if ring is some(shown) { draw_ring(edit pass, shown, blur) }
   })
 }
 
@@ -79,12 +79,12 @@ fn draw_balls(edit pass: RenderPass, atoms: [Ball], blur: F32) {
   )
 }
 
-fn draw_ring(edit pass: RenderPass, reach: Ring, blur: F32) {
+fn draw_ring(edit pass: RenderPass, ring: Ring, blur: F32) {
   pass.draw_quads(
-    gpu.Buffer.of([reach]),
+    gpu.Buffer.of([ring]),
     :alpha,
-    ring => ring.quad(),
-    (pixel, ring) => ring.color_at(pixel.position_2d(), blur),
+    drawn => drawn.quad(),
+    (pixel, drawn) => drawn.color_at(pixel.position_2d(), blur),
   )
 }
 

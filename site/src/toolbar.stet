@@ -3,7 +3,7 @@ import icons { Icon }
 import extra/zoomable/buttons
 import ./bench
 import ./lens
-import ./stage
+import ./pointers
 import ./tools { Tool }
 import ./viewport
 
@@ -43,7 +43,7 @@ view UndoButton() {
   var has_undone = false
 
   fn press(event: PointerEvent) {
-    @has_undone = stage.is_held and event.button == 0
+    @has_undone = pointers.is_any_down and event.button == 0
     if @has_undone { bench.undo() }
   }
 
