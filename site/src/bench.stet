@@ -24,7 +24,7 @@ var roamer = Rover(vec2(32, 40), 1)
 
 var is_touring = true
 
-pub live is_running = @lab.run is not none
+pub live is_running = @lab.run() is not none
 pub live can_undo = @lab.can_undo()
 
 live radius = radius_of(@tool)

@@ -15,26 +15,24 @@ part lab/runs
 part lab/undo
 part proofs/lab
 
-// `before` is the crystal that the present run began with. `press` is the press of a tool that's
-// under way, and `last_press` is the finished one that Undo would take back.
+// `press` is the press of a tool that's under way, and `last_press` is the finished one that Undo
+// would take back.
 pub type Lab {
   pub readonly world: World,
-  pub readonly run: Run? = none,
-  before: Sample? = none,
+  ongoing: OngoingRun? = none,
   pub readonly results: Results = Results(),
   pub readonly press: Press? = none,
   last_press: Press? = none,
 }
-  claim (@before is none) == (@run is none)
   // During a run, the whole dish is at the run's temperature.
-  claim if @run is some(run) { @world.is_all_at(run.recipe.kelvin_at(run.ticks())) }
-  claim if @run is not none { @has_no_press() }
+  claim if @run() is some(run) { @world.is_all_at(run.recipe.kelvin_at(run.ticks())) }
+  claim if @run() is not none { @has_no_press() }
 
 pub fn Lab.new(seed: u32) -> Lab { Lab { world: World(seed) } }
 
 pub fn Lab.load(edit self, specimen: Specimen) {
-  claim @run is none and @world.is_all_at(20) and @has_no_press()
-  claim if old @run is some(run) {
+  claim @run() is none and @world.is_all_at(20) and @has_no_press()
+  claim if old @run() is some(run) {
     @has_recorded(old self, run.ticks(), old @world)
   } else {
     identical(@results, old @results)
@@ -48,23 +46,23 @@ pub fn Lab.load(edit self, specimen: Specimen) {
 pub fn Lab.step(edit self, oven: Kelvin, flame: Flame?, tries: F64) {
   // The oven and the flame have no part in a run, and it only ends by itself when its ticks are
   // done.
-  claim if old @run is not none { World.step never called }
+  claim if old @run() is not none { World.step never called }
   claim never uses Lattice.move except [World.step, World.treat]
-  claim if @run is some(run) { not run.is_over() }
+  claim if @run() is some(run) { not run.is_over() }
 
   // Warming doesn't use up the step of Undo.
   claim identical(@press, old @press) and identical(@last_press, old @last_press)
-  claim if old @run is some(run) and @run is none {
+  claim if old @run() is some(run) and @run() is none {
     @has_recorded(old self, run.recipe.total(), @world) and @world.is_all_at(20)
   } else {
     identical(@results, old @results)
-      and identical(@before, old @before)
-      and @run?.recipe == (old @run)?.recipe
+      and identical(@ongoing?.before, (old @ongoing)?.before)
+      and @run()?.recipe == (old @run())?.recipe
   }
 
-  if edit @run is some(run) {
-    @world.treat(edit run, tries)
-    if run.is_over() { @stop() }
+  if edit @ongoing is some(ongoing) {
+    @world.treat(edit ongoing.run, tries)
+    if ongoing.run.is_over() { @stop() }
   } else {
     @world.step(oven, flame, tries)
   }

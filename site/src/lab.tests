@@ -28,14 +28,14 @@ fn Lab.work(edit self, tool: Tool, stroke: Stroke) {
 
 fn Lab.run_through(edit self, recipe: Recipe) {
   @start(recipe)
-  while @run is not none { @step(cold, none, fast_pace) }
+  while @run() is not none { @step(cold, none, fast_pace) }
 }
 
 test "at the slow pace, a run holds and then cools on time, through a minute's pause" {
   set_time_limit(2m)
   var lab = Lab(1), steps = 0
   lab.start(Recipe { kelvin: 1000, hold: 3000, cooling: 6000 })
-  while lab.run is some(run) {
+  while lab.run() is some(run) {
     ticks = run.ticks()
     expect ticks == steps * 12
     if ticks <= 3000 { expect lab.is_all_at(1000) }
@@ -43,7 +43,7 @@ test "at the slow pace, a run holds and then cools on time, through a minute's p
       expect lab.is_all_at(510)
       paused = copy lab
       for _ in 0..3600 { lab.step(cold, none, 0.0) }
-      expect lab.run == paused.run and lab.world.lattice == paused.world.lattice
+      expect lab.run() == paused.run() and lab.world.lattice == paused.world.lattice
       expect lab.is_all_at(510)
     }
 
@@ -75,7 +75,7 @@ test "Stop or a new specimen ends a run at 20 K, and then nothing moves" {
   lab.start(slow_cool)
   for _ in 0..5 { lab.step(cold, none, fast_pace) }
   if loads { lab.load(:wires) } else { lab.stop() }
-  expect lab.run is none and lab.is_all_at(20)
+  expect lab.run() is none and lab.is_all_at(20)
 
   stopped = lab.world.lattice
   for _ in 0..60 { lab.step(cold, none, fast_pace) }

@@ -59,7 +59,7 @@ view Options(least: Int, most: Int, step: Int, unit: Str = "") {
 // It's one line high with or without a run, so that the dish keeps its size.
 view Progress() {
   <p id="progress">
-    if bench.lab.run is some(run) {
+    if bench.lab.run() is some(run) {
       <progress aria-label="Ticks done" value={run.ticks()} max={run.recipe.total()}></progress>
       <span>"{run.kelvin().with_commas()} K"</span>
       <span>"{run.ticks().with_commas()} of {run.recipe.total().with_commas()} ticks"</span>

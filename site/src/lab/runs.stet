@@ -1,12 +1,17 @@
 // Starting and stopping a run, and bringing back a crystal from its row.
 part of lab
 
+// A run, with the crystal that it began with.
+type OngoingRun { run: Run, before: Sample }
+
+pub fn Lab.run(self) -> Run? { @ongoing?.run }
+
 // Whether the rows are those of `earlier`, and one more for the run that it had. That row has the
 // crystal that the run began with, and the one that `ended` has.
 spec fn Lab.has_recorded(self, earlier: Lab, ticks: Int, ended: World) -> Bool {
-  (some(run), some(before)) = (earlier.run, earlier.before) else return false
+  OngoingRun { run, before } = earlier.ongoing else return false
   row = @results.rows.first() else return false
-  @run is none
+  @run() is none
     and @results.runs == earlier.results.runs + 1
     and row.recipe == run.recipe
     and row.ticks == ticks
@@ -19,41 +24,41 @@ spec fn Lab.has_recorded(self, earlier: Lab, ticks: Int, ended: World) -> Bool {
 
 pub fn Lab.start(edit self, recipe: Recipe) {
   claim identical(@results, old @results) and @world.has(old @world.crystal())
-  claim if old @run is not none {
+  claim if old @run() is not none {
     identical(self, old self)
   } else {
-    @run == Run(recipe) and @before is some(sample) and @world.has(sample.crystal.value)
+    @ongoing is some(began) and began.run == Run(recipe) and @world.has(began.before.crystal.value)
   }
 
-  if @run is not none { return }
+  if @run() is not none { return }
   @forget_presses()
   @world.set_heat(recipe.kelvin)
-  (@run, @before) = (Run(recipe), Sample(@world.crystal()))
+  @ongoing = OngoingRun { run: Run(recipe), before: Sample(@world.crystal()) }
 }
 
 // Ends the run where it is, if there is one, and adds its row.
 pub fn Lab.stop(edit self) {
   claim @world.has(old @world.crystal())
-  claim if old @run is some(stopped) {
+  claim if old @run() is some(stopped) {
     @has_recorded(old self, stopped.ticks(), @world) and @world.is_all_at(20)
   } else {
     identical(self, old self)
   }
 
-  (some(run), some(before)) = (@run.take(), @before.take()) else return
+  OngoingRun { run, before } = @ongoing.take() else return
   @world.set_heat(cold)
   @results.add(run.recipe, run.ticks(), before, Sample(@world.crystal()))
 }
 
 pub fn Lab.bring_back(edit self, sample: Sample) {
   claim identical(@results, old @results)
-  claim if old @run is not none {
+  claim if old @run() is not none {
     identical(self, old self)
   } else {
     @world.has(sample.crystal.value) and @world.is_all_at(20) and @has_no_press()
   }
 
-  if @run is not none { return }
+  if @run() is not none { return }
   @forget_presses()
   @world.restore(sample.crystal.value)
 }

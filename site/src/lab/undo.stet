@@ -6,18 +6,18 @@ spec fn Lab.has_no_press(self) -> Bool { @press is none and @last_press is none 
 // Starts Undo's record of a press, unless it has one. Warming isn't undone, so it needs none.
 pub fn Lab.begin_press(edit self, tool: Tool) {
   claim identical(self, Lab { ..old self, press: @press })
-  claim if @run is none and old @press is none and tool != :warm {
+  claim if @run() is none and old @press is none and tool != :warm {
     @press is some(press) and identical(press, Press(@world.bed))
   } else {
     identical(@press, old @press)
   }
 
-  if @run is none and @press is none and tool != :warm { @press = Press(@world.bed) }
+  if @run() is none and @press is none and tool != :warm { @press = Press(@world.bed) }
 }
 
 pub fn Lab.apply(edit self, tool: Tool, stroke: Stroke) {
-  require @run is not none or tool == :warm or @press is not none
-  claim if old @run is not none { identical(self, old self) }
+  require @run() is not none or tool == :warm or @press is not none
+  claim if old @run() is not none { identical(self, old self) }
   claim identical(@results, old @results) and identical(@last_press, old @last_press)
 
   // The press notes each atom that a stroke moves, the first time, and no other.
@@ -32,7 +32,7 @@ pub fn Lab.apply(edit self, tool: Tool, stroke: Stroke) {
     @press is none
   }
 
-  if @run is not none { return }
+  if @run() is not none { return }
   homes = @world.lattice.homes
   @world.apply(tool, stroke)
   if edit @press is some(press) { press.add_stroke(homes, @world.lattice) }
@@ -75,7 +75,7 @@ pub fn Lab.can_undo(self) -> Bool {
 pub fn Lab.undo(edit self) {
   spec was = old @world
   spec latest = if old @press is not none { old @press } else { old @last_press }
-  claim identical(@results, old @results) and @run == old @run
+  claim identical(@results, old @results) and @run() == old @run()
   claim identical(@world.heat, was.heat) and identical(@world.history, was.history)
   claim if old @can_undo() and latest is some(undone) {
     undone.has_sent_back(was.lattice, @world.lattice)

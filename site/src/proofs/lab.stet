@@ -4,7 +4,7 @@ part of lab
 // crystal as it was, if no atom hops. One that changed nothing isn't let go, since that leaves the
 // one before it to undo.
 fn Lab.press_then_undo(self, tool: Tool, strokes: [Stroke], lets_go: Bool) -> Lab {
-  require @run is none and @press is none and tool != :warm
+  require @run() is none and @press is none and tool != :warm
   claim result.world.has(@world.crystal())
 
   var lab = copy self
