@@ -42,7 +42,7 @@ pub fn step() {
 
   held = @backlog.take_flame()
   flame = if settings.flame_roams { flame_at(@roamer.at) } else { held }
-  @lab.step(settings.oven, flame, settings.pace.tries)
+  @lab.step(settings.oven, flame, settings.pace.ticks)
 }
 
 pub fn choose(specimen: Specimen) {

@@ -43,7 +43,7 @@ pub fn Lab.load(edit self, specimen: Specimen) {
   @world.load(specimen)
 }
 
-pub fn Lab.step(edit self, oven: Kelvin, flame: Flame?, tries: F64) {
+pub fn Lab.step(edit self, oven: Kelvin, flame: Flame?, ticks: F64) {
   // The oven and the flame have no part in a run, and it only ends by itself when its ticks are
   // done.
   claim if old @run() is not none { World.step never called }
@@ -61,9 +61,9 @@ pub fn Lab.step(edit self, oven: Kelvin, flame: Flame?, tries: F64) {
   }
 
   if edit @ongoing is some(ongoing) {
-    @world.treat(edit ongoing.run, tries)
+    @world.treat(edit ongoing.run, ticks)
     if ongoing.run.is_over() { @stop() }
   } else {
-    @world.step(oven, flame, tries)
+    @world.step(oven, flame, ticks)
   }
 }

@@ -9,8 +9,8 @@ import ./lattice { Atom, Lattice, atom_count }
 // If a step would take more turns than this, it ends early, which slows every atom alike.
 pub const most_turns = 90_000
 
-// `time_left` is measured in tries for each atom. It dips below zero when a step overruns, and the
-// next step makes that up.
+// `time_left` is in ticks. It dips below zero when a step overruns, and the next step makes that
+// up.
 pub type Motion { dice: Dice, time_left: F64 = 0.0 }
   claim -1.0 <= @time_left <= 0.0
 
@@ -36,15 +36,16 @@ pub spec fn is_as_left(lattice: Lattice, first: Lattice) -> Bool {
   }
 }
 
-// Lets each atom try `tries` times, on average, unless that takes more than `allowed` turns.
+// Plays so many ticks, in each of which an atom tries one hop, on average. It stops early if that
+// takes more than `allowed` turns.
 pub fn Motion.step(
   edit self,
   edit lattice: Lattice,
   heat: [Kelvin],
-  tries: F64,
+  ticks: F64,
   allowed: Int = most_turns,
 ) -> Played {
-  require heat.size == dish.site_count and tries >= 0.0
+  require heat.size == dish.site_count and ticks >= 0.0
   claim every atom, home in old lattice.homes {
     if heat[home] <= hop.frozen { lattice.homes[atom] == home }
   }
@@ -56,7 +57,7 @@ pub fn Motion.step(
     is_as_left(now, old lattice) and is_hop(now, heat, atom, to)
   }
 
-  claim 0.0 <= result.ticks_left <= tries
+  claim 0.0 <= result.ticks_left <= ticks
 
   // Each of them wins a try, at the dish's own heat and with a roll of its own.
   claim never uses Lattice.move except [hop.attempt]
@@ -65,7 +66,7 @@ pub fn Motion.step(
   }
 
   var restless = Restless.of(lattice, heat), hops = 0, turns = 0
-  @time_left += tries
+  @time_left += ticks
   for _ in 0..allowed {
     invariant is_as_left(lattice, old lattice)
 

@@ -14,9 +14,9 @@ fn with_vapor() -> Lattice {
 fn even_heat(kelvin: Kelvin) -> List<Kelvin> { List.filled(dish.site_count, kelvin) }
 
 // The plain way, in which every atom takes its turns, however hopeless they are.
-fn plain_step(edit lattice: Lattice, heat: [Kelvin], tries: Int, edit dice: Dice) -> Int {
+fn plain_step(edit lattice: Lattice, heat: [Kelvin], ticks: Int, edit dice: Dice) -> Int {
   var hops = 0
-  for _ in 0..tries * atom_count {
+  for _ in 0..ticks * atom_count {
     (atom, direction) = (dice.below(atom_count), dice.below(6))
     hops += Int(hop.attempt(edit lattice, heat, atom, direction, dice.roll()))
   }
@@ -150,8 +150,8 @@ fn is_within_percent(percent: F64, count: Int, expected: F64) -> Bool {
 }
 
 // A walker leaves the middle at the rate of one hop's chance, and comes back at a sixth of that.
-fn share_away(kelvin: Kelvin, tries: F64) -> F64 {
-  6.0 / 7.0 * (1.0 - (-7.0 / 6.0 * (-580.0 / F64(kelvin)).exp() * tries).exp())
+fn share_away(kelvin: Kelvin, ticks: F64) -> F64 {
+  6.0 / 7.0 * (1.0 - (-7.0 / 6.0 * (-580.0 / F64(kelvin)).exp() * ticks).exp())
 }
 
 test "a walker sets off in each of the six directions equally often" {
@@ -190,16 +190,16 @@ test "uneven heat leaves no drift, so a walker is as often on a hot site as on a
 // A step stops at 90,000 turns, so the second case gives each atom a 248th of those.
 test "every atom gets the same share of the turns, even in a step that's cut short" {
   set_time_limit(2m)
-  (kelvin, tries, steps) = each((580, 1.0, 20_000), (90, 1e9, 200))
+  (kelvin, ticks, steps) = each((580, 1.0, 20_000), (90, 1e9, 200))
   (start, heat, watched) = (with_walkers(), heat_in_pens(:atom, [Kelvin(kelvin); 7]), pens(:atom))
   var motion = Motion(1), counts = List.filled(watched.size, 0)
   for _ in 0..steps {
     var lattice = copy start
-    _ = motion.step(edit lattice, heat, tries)
+    _ = motion.step(edit lattice, heat, ticks)
     for k, pen in watched { counts[k] += Int(not lattice.has_atom(pen)) }
   }
 
-  share = share_away(Kelvin(kelvin), min(tries, 90_000.0 / 248.0))
+  share = share_away(Kelvin(kelvin), min(ticks, 90_000.0 / 248.0))
   (expected, deviation) = (F64(steps) * share, (F64(steps) * share * (1.0 - share)).sqrt())
   for count in counts { expect (F64(count) - expected).abs() < 5.0 * deviation }
   expect (F64(counts.sum()) - 248.0 * expected).abs() < 5.0 * deviation * 248.0.sqrt()
@@ -208,7 +208,7 @@ test "every atom gets the same share of the turns, even in a step that's cut sho
 // With few atoms in the draw, one turn is longer than a slow step, and the next steps make that up.
 test "hops come at the stated rate at every pace, for one atom as for many" {
   set_time_limit(2m)
-  (walkers, tries, steps, percent) = each(
+  (walkers, ticks, steps, percent) = each(
     (248, 0.15, 20_000, 1.0),
     (248, 12.0, 250, 1.0),
     (1, 250.0, 3000, 1.0),
@@ -219,35 +219,35 @@ test "hops come at the stated rate at every pace, for one atom as for many" {
     for place in 0..=middle { heat[site_in(pen, place)] = 2400 }
   }
 
-  for _ in 0..steps { hops += motion.step(edit lattice, heat, tries).hops }
+  for _ in 0..steps { hops += motion.step(edit lattice, heat, ticks).hops }
 
   // Of the 42 ways to go from a pen's sites, 24 stay in it.
-  expected = F64(walkers * steps) * tries * 24.0 / 42.0 * (-580.0 / 2400.0).exp()
+  expected = F64(walkers * steps) * ticks * 24.0 / 42.0 * (-580.0 / 2400.0).exp()
   expect is_within_percent(percent, hops, expected)
 }
 
 // The first case is stopped by the usual limit on turns, and the second by a much lower one.
 test "a step that's cut short says how much of its time it played, as its hops bear out" {
   set_time_limit(2m)
-  (allowed, tries, steps) = each((most_turns, 1000.0, 10), (400, 12.0, 2000))
+  (allowed, ticks, steps) = each((most_turns, 1000.0, 10), (400, 12.0, 2000))
   heat = heat_in_pens(:atom, [2400; 7])
-  var lattice = with_walkers(), motion = Motion(1), hops = 0, ticks = 0.0
+  var lattice = with_walkers(), motion = Motion(1), hops = 0, ticks_played = 0.0
   for _ in 0..steps {
-    played = motion.step(edit lattice, heat, tries, allowed: allowed)
+    played = motion.step(edit lattice, heat, ticks, allowed: allowed)
     expect played.turns == allowed
     hops += played.hops
-    ticks += tries - played.ticks_left
+    ticks_played += ticks - played.ticks_left
   }
 
-  expect (ticks - F64(steps * allowed) / 248.0).abs() < 0.001
-  expect is_within_percent(1.0, hops, 248.0 * ticks * 24.0 / 42.0 * (-580.0 / 2400.0).exp())
+  expect (ticks_played - F64(steps * allowed) / 248.0).abs() < 0.001
+  expect is_within_percent(1.0, hops, 248.0 * ticks_played * 24.0 / 42.0 * (-580.0 / 2400.0).exp())
 }
 
 test "a step that isn't cut short has played all of its time, even in the cold" {
   kelvin = each(Kelvin(hop.frozen), Kelvin(2400))
   var lattice = with_vapor(), motion = Motion(1)
-  for tries in [0.0, 0.15, 12.0] {
-    expect motion.step(edit lattice, even_heat(kelvin), tries).ticks_left == 0.0
+  for ticks in [0.0, 0.15, 12.0] {
+    expect motion.step(edit lattice, even_heat(kelvin), ticks).ticks_left == 0.0
   }
 }
 

@@ -22,18 +22,18 @@ pub fn Run.kelvin(self) -> Kelvin { @recipe.kelvin_at(@ticks()) }
 
 pub fn Run.is_over(self) -> Bool { @ticks() == @recipe.total() }
 
-// Plays `tries` more ticks, or as many as one step's turns allow. It goes a steady stretch at a
+// Plays so many more ticks, or as many as one step's turns allow. It goes a steady stretch at a
 // time, so that the dish cools in the same way however many ticks a step has.
-pub fn Run.step(edit self, edit motion: Motion, edit lattice: Lattice, tries: F64) {
+pub fn Run.step(edit self, edit motion: Motion, edit lattice: Lattice, ticks: F64) {
   claim @recipe == old @recipe
   claim is_as_left(lattice, old lattice)
   claim before Lattice.move(now, _, _) { is_as_left(now, old lattice) }
   claim never uses Lattice.move except [Run.play_stretch]
-  claim if tries == 0.0 {
+  claim if ticks == 0.0 {
     identical(self, old self) and identical(lattice, old lattice)
   }
 
-  goal = @clock + tries
+  goal = @clock + ticks
   var turns_left = most_turns
   while @clock < goal and not @is_over() and turns_left > 0 {
     invariant is_as_left(lattice, old lattice)
@@ -60,7 +60,7 @@ fn Run.play_stretch(
   claim before Lattice.move(now, _, _) { is_as_left(now, old lattice) }
   claim never uses Lattice.move except [Motion.step]
   claim Motion.step.calls.size == 1
-  claim before Motion.step(heat: felt, tries: asked) {
+  claim before Motion.step(heat: felt, ticks: asked) {
     asked == until - old @clock
       and every kelvin in felt { kelvin == old @recipe.kelvin_at(@ticks()) }
   }

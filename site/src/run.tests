@@ -13,12 +13,12 @@ fn fresh_slab() -> Lattice {
 }
 
 // Returns how many steps it took.
-fn run_to_end(recipe: Recipe, edit lattice: Lattice, tries: F64, seed: u32 = 1) -> Int {
+fn run_to_end(recipe: Recipe, edit lattice: Lattice, ticks: F64, seed: u32 = 1) -> Int {
   var run = Run(recipe), motion = Motion(seed), steps = 0
   while not run.is_over() {
     before = run.clock
-    run.step(edit motion, edit lattice, tries)
-    expect before < run.clock <= before + tries
+    run.step(edit motion, edit lattice, ticks)
+    expect before < run.clock <= before + ticks
     steps += 1
   }
 
@@ -28,9 +28,9 @@ fn run_to_end(recipe: Recipe, edit lattice: Lattice, tries: F64, seed: u32 = 1) 
 
 test "a run that's never slowed takes just its ticks, at every pace" {
   set_time_limit(2m)
-  (tries, steps) = each((hops_pace, 13_334), (slow_pace, 167), (60.0, 34))
+  (ticks, steps) = each((hops_pace, 13_334), (slow_pace, 167), (60.0, 34))
   var lattice = fresh_slab()
-  expect run_to_end(Recipe { kelvin: 400, hold: 1000, cooling: 1000 }, edit lattice, tries) == steps
+  expect run_to_end(Recipe { kelvin: 400, hold: 1000, cooling: 1000 }, edit lattice, ticks) == steps
 }
 
 // Over 800 atoms are on an edge, so 90,000 turns are never as many as 113 ticks.
@@ -52,7 +52,7 @@ test "a pause halts the clock and every atom" {
 // At the fast pace, every hot step is cut short, and spans several steps of 10 K as it cools.
 test "a short boil leaves the ticket's mean bonds, at the slow pace and at the fast" {
   set_time_limit(5m)
-  tries = each(slow_pace, fast_pace)
+  ticks = each(slow_pace, fast_pace)
   (cooling, least, most) = each((Cooling(1000), 12_920, 13_010), (Cooling(0), 11_420, 11_570))
   var bonds = 0
   for seed in 0..20 {
@@ -60,7 +60,7 @@ test "a short boil leaves the ticket's mean bonds, at the slow pace and at the f
     _ = run_to_end(
       Recipe { kelvin: 2400, hold: 1000, cooling },
       edit lattice,
-      tries,
+      ticks,
       seed: u32(seed),
     )
     bonds += lattice.bonds

@@ -2,8 +2,8 @@
 import ./heat
 import ./hop { Kelvin }
 
-// `tries` is how many hops each atom tries in a step.
-pub table Pace | title: Str | tries: F64 {
+// `ticks` is how long a step lasts.
+pub table Pace | title: Str | ticks: F64 {
   paused       | "Pause"    | 0.0
   single_hops  | "Hops"     | 0.15
   slow         | "Slow"     | 12.0

@@ -132,8 +132,8 @@ pub fn World.chart(self) -> History {
 
 pub fn World.seconds(self) -> F64 { F64(@steps) / F64(steps_per_second) }
 
-// `tries` is how many hops each atom tries in this step. With none, the clock stops too.
-pub fn World.step(edit self, oven: Kelvin, flame: Flame?, tries: F64) {
+// `ticks` is how long the step lasts. With none, the chart's clock stops too.
+pub fn World.step(edit self, oven: Kelvin, flame: Flame?, ticks: F64) {
   // Left to themselves, atoms only hop, and they go by the heat that's shown.
   claim is_as_left(@lattice, old @lattice)
   claim before Lattice.move(now, atom, to) {
@@ -151,30 +151,30 @@ pub fn World.step(edit self, oven: Kelvin, flame: Flame?, tries: F64) {
   claim identical(@bed, old @bed)
 
   @heat.step(oven, flame)
-  _ = @motion.step(edit @lattice, @heat.kelvins, tries)
-  @end_step(tries)
+  _ = @motion.step(edit @lattice, @heat.kelvins, ticks)
+  @end_step(ticks)
 }
 
 // Puts the whole dish at one temperature at once.
 pub fn World.set_heat(edit self, kelvin: Kelvin) { @heat = Heat(kelvin) }
 
 // A step in which a run sets the heat, in place of the oven and the flame.
-pub fn World.treat(edit self, edit run: Run, tries: F64) {
+pub fn World.treat(edit self, edit run: Run, ticks: F64) {
   claim run.recipe == old run.recipe and @is_all_at(run.kelvin())
   claim is_as_left(@lattice, old @lattice)
   claim before Lattice.move(now, _, _) { is_as_left(now, old @lattice) }
   claim never uses Lattice.move except [Run.step]
   claim @has(Crystal { ..old @crystal(), lattice: @lattice })
 
-  run.step(edit @motion, edit @lattice, tries)
+  run.step(edit @motion, edit @lattice, ticks)
   @set_heat(run.kelvin())
-  @end_step(tries)
+  @end_step(ticks)
 }
 
 // Brings the picture and the chart up to date with a step's hops.
-fn World.end_step(edit self, tries: F64) {
-  trips.advance(edit @trips, @lattice, tries < 1.0)
-  if tries == 0.0 { return }
+fn World.end_step(edit self, ticks: F64) {
+  trips.advance(edit @trips, @lattice, ticks < 1.0)
+  if ticks == 0.0 { return }
 
   @steps += 1
   if @steps % steps_per_sample == 0 { @history.add(@lattice.bonds) }

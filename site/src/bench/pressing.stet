@@ -47,7 +47,7 @@ fn end_press(ending: Ending) {
       @backlog.finish()
       apply_due_strokes()
       while @backlog.take_flame() is some(flame) {
-        @lab.step(settings.oven, flame, settings.pace.tries)
+        @lab.step(settings.oven, flame, settings.pace.ticks)
       }
     }
 
