@@ -2,7 +2,7 @@ import ./helpers { recount }
 import ./specimens { Specimen }
 import ./world { World }
 
-test "fresh specimens have the ticket's figures" {
+test "each fresh specimen has its own Bonds, Holes and Pieces" {
   (specimen, bonds, holes, pieces) = each(
     (Specimen.slab, 13_569, 3, 2),
     (Specimen.sponge, 12_007, 430, 2),

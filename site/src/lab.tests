@@ -1,18 +1,14 @@
-import shading { Vec2, vec2 }
+import shading { vec2 }
 import ./dish
 import ./figures { Figures }
-import ./helpers { recount }
+import ./helpers { Across, Height, Job, drag_along, fast_pace, recount, slow_pace, y_of }
 import ./history { History }
 import ./plane
 import ./recipe { quench, slow_cool }
 import ./results { Row }
 import ./world { Crystal }
 
-// These are the ticks in a step at the page's paces.
-const slow_pace = 12.0
-const fast_pace = 250.0
-
-// The ticket's punch, at a tool size of 90%.
+// A punch in Scratches' solid crystal, at a tool size of 90%.
 const punch_at = vec2(72, 42 * plane.row_height)
 const punch = Stroke { from: punch_at, to: punch_at, radius: 4.5 }
 
@@ -196,12 +192,7 @@ test "the rows keep just what the latest six runs began and ended with, whatever
 
 // One drag along a row, in some equal moves, with the button still down.
 fn Lab.drag(edit self, tool: Tool, row: Int, from_x: F32 = 2, to_x: F32 = 126, moves: Int = 1) {
-  var from = vec2(from_x, F32(row) * plane.row_height)
-  for k in 0..=moves {
-    to = vec2(from_x + (to_x - from_x) * F32(k) / F32(moves), from.y)
-    @work(tool, Stroke { from, to, radius: tool.radius })
-    from = to
-  }
+  for stroke in drag_along(tool, y_of(row), from_x, to_x, moves) { @work(tool, stroke) }
 }
 
 fn Lab.make_punch(edit self) {
@@ -322,16 +313,13 @@ test "in a cold dish, Undo takes back the latest press that changed anything, an
   if is_used_up { expect not lab.can_undo() }
 }
 
-type Across = Int where 0 <= it <= 128
-type Height = Int where 0 <= it <= 77
-data Path { tool: Tool, start: (Across, Height), turns: [(Across, Height); 3], is_wide: Bool }
-
-fn place(at: (Across, Height)) -> Vec2 { vec2(F32(at.0), F32(77 - at.1)) }
+// A drag that makes one stroke, and then turns twice.
+data Path { first: Job, turns: [(Across, Height); 2] }
 
 fn Path.strokes(self) -> List<Stroke> {
-  points = [place(@start)] + @turns.map(place)
-  radius = @tool.radius * (if @is_wide { 2 } else { 1 })
-  [0, 1, 2].map(k => Stroke { from: points[k], to: points[k + 1], radius })
+  second = Job { ..@first, from: @first.to, to: @turns[0] }
+  third = Job { ..@first, from: @turns[0], to: @turns[1] }
+  [@first.stroke(), second.stroke(), third.stroke()]
 }
 
 // The plain model has the site that the press first took each atom from. With no warmth, every one
@@ -347,13 +335,13 @@ test "Undo puts back every atom that it can and moves no other, whatever hops du
   set_time_limit(3m)
   var lab = Lab(1), origins = Map<Int, dish.Site>()
   lab.load(specimen)
-  for stroke in earlier.strokes() { lab.work(earlier.tool, stroke) }
+  for stroke in earlier.strokes() { lab.work(earlier.first.tool, stroke) }
   lab.end_press()
 
   first = lab.seen()
   for stroke in path.strokes() {
     homes = lab.world.lattice.homes
-    lab.work(path.tool, stroke)
+    lab.work(path.first.tool, stroke)
     for atom, home in homes {
       if lab.world.lattice.homes[atom] != home { _ = origins.get_or_insert(atom, home) }
     }

@@ -1,16 +1,5 @@
+import ./helpers { fast_pace, fresh_slab, hops_pace, slow_pace }
 import ./recipe { Cooling, quench }
-import ./specimens { Specimen }
-
-// These are the ticks in a step at each of the page's paces.
-const hops_pace = 0.15
-const slow_pace = 12.0
-const fast_pace = 250.0
-
-fn fresh_slab() -> Lattice {
-  var lattice = Lattice()
-  Specimen.slab.arrange(edit lattice)
-  lattice
-}
 
 // Returns how many steps it took.
 fn run_to_end(recipe: Recipe, edit lattice: Lattice, ticks: F64, seed: u32 = 1) -> Int {
@@ -50,7 +39,7 @@ test "a pause halts the clock and every atom" {
 }
 
 // At the fast pace, every hot step is cut short, and spans several steps of 10 K as it cools.
-test "a short boil leaves the ticket's mean bonds, at the slow pace and at the fast" {
+test "a short boil leaves mean bonds in the same narrow range at the slow pace and at the fast" {
   set_time_limit(5m)
   ticks = each(slow_pace, fast_pace)
   (cooling, least, most) = each((Cooling(1000), 12_920, 13_010), (Cooling(0), 11_420, 11_570))

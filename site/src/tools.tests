@@ -1,12 +1,6 @@
 import shading { vec2 }
-import ./helpers { clumps, recount_bonds }
+import ./helpers { clumps, fresh_slab, recount_bonds, touches_rim }
 import ./specimens { Specimen }
-
-fn slab() -> Lattice {
-  var lattice = Lattice()
-  Specimen.slab.arrange(edit lattice)
-  lattice
-}
 
 fn in_bed(lattice: Lattice) -> Int { lattice.homes.count(home => dish.row(home) >= dish.bed_row) }
 
@@ -16,37 +10,37 @@ fn atoms_under(lattice: Lattice, stroke: Stroke) -> Int {
 
 test "a cut clears its whole path into the bed, and touches nothing else" {
   tool = each(Tool.scratch, Tool.punch, Tool.carve)
-  var lattice = slab(), bed = Bed(), dice = Dice(1)
+  var lattice = fresh_slab(), bed = Bed(), dice = Dice(1)
   stroke = Stroke { from: vec2(30, 45), to: vec2(60, 20), radius: tool.radius }
   tool.apply(edit lattice, edit bed, stroke, edit dice)
 
-  before = slab()
+  before = fresh_slab()
   expect atoms_under(lattice, stroke) == 0
   expect in_bed(lattice) - in_bed(before) == atoms_under(before, stroke) > 50
   for atom, home in before.homes { expect stroke.covers(home) or lattice.homes[atom] == home }
 }
 
 test "half a second of pepper knocks out about a fifth of the atoms under it" {
-  var lattice = slab(), bed = Bed(), dice = Dice(1)
+  var lattice = fresh_slab(), bed = Bed(), dice = Dice(1)
   stroke = Stroke { from: vec2(72, 36), to: vec2(72, 36), radius: 9 }
   for _ in 0..30 { Tool.pepper.apply(edit lattice, edit bed, stroke, edit dice) }
-  expect 70 < 100 * atoms_under(lattice, stroke) / atoms_under(slab(), stroke) < 87
+  expect 70 < 100 * atoms_under(lattice, stroke) / atoms_under(fresh_slab(), stroke) < 87
 }
 
 test "building fills its path from the bed, until the bed is empty" {
-  var lattice = slab(), bed = Bed(), dice = Dice(1)
+  var lattice = fresh_slab(), bed = Bed(), dice = Dice(1)
   wire = Stroke { from: vec2(10, 4), to: vec2(40, 4), radius: 1.5 }
   Tool.build.apply(edit lattice, edit bed, wire, edit dice)
   expect atoms_under(lattice, wire) == dish.sites_where(site => wire.covers(site)).size > 90
-  expect in_bed(lattice) == in_bed(slab()) - atoms_under(lattice, wire)
+  expect in_bed(lattice) == in_bed(fresh_slab()) - atoms_under(lattice, wire)
 
   bar = Stroke { from: vec2(0, 4), to: vec2(128, 4), radius: 5 }
   Tool.build.apply(edit lattice, edit bed, bar, edit dice)
-  expect in_bed(lattice) == 0 and atoms_under(lattice, bar) == in_bed(slab())
+  expect in_bed(lattice) == 0 and atoms_under(lattice, bar) == in_bed(fresh_slab())
 }
 
 test "no stroke loses an atom or miscounts a bond" (strokes: List<(Tool, u8, u8, u8, u8)>) {
-  var lattice = slab(), bed = Bed(), dice = Dice(1)
+  var lattice = fresh_slab(), bed = Bed(), dice = Dice(1)
   for (tool, x, y, end_x, end_y) in strokes {
     (from, to) = (vec2(F32(x) - 20, F32(y) - 20), vec2(F32(end_x), F32(end_y)))
     tool.apply(edit lattice, edit bed, Stroke { from, to, radius: tool.radius * 2 }, edit dice)
@@ -96,7 +90,7 @@ test "a stroke covers just the sites within its radius of its path" (tool: Tool,
 }
 
 test "chips fall as far as they can, and none hangs over a gap" (strokes: List<(Tool, Drag)>) {
-  var lattice = slab(), bed = Bed(), dice = Dice(1)
+  var lattice = fresh_slab(), bed = Bed(), dice = Dice(1)
   for (tool, drag) in strokes {
     (stroke, before) = (drag.stroke(tool), lattice.homes)
     tool.apply(edit lattice, edit bed, stroke, edit dice)
@@ -114,11 +108,7 @@ test "chips fall as far as they can, and none hangs over a gap" (strokes: List<(
 // Goes by README.md's words for a sealed hole, with none of the code that looks for one.
 fn sites_in_sealed_holes(lattice: Lattice) -> Set<Site> {
   groups = clumps(dish.sites_where(site => lattice.is_vacant(site)))
-  Set.of(groups.filter(group => not group.any(is_beside_rim)).flat_map(group => group))
-}
-
-fn is_beside_rim(site: Site) -> Bool {
-  [0, 1, 2, 3, 4, 5].any(direction => not dish.is_inside(dish.neighbor(site, direction)))
+  Set.of(groups.filter(group => not group.any(touches_rim)).flat_map(group => group))
 }
 
 // Most strokes are low in the dish, so that they make holes where chips would fall.

@@ -1,6 +1,6 @@
 import shading { vec2 }
 import ./dish
-import ./helpers { clumps }
+import ./helpers { Job, clumps, drag_along, fast_pace, y_of }
 import ./plane
 
 test "a flame mends bonds under it, and leaves the rest of the slab alone" {
@@ -20,7 +20,7 @@ test "a flame mends bonds under it, and leaves the rest of the slab alone" {
 fn baked(specimen: Specimen, kelvin: Kelvin, steps: Int) -> Lattice {
   var world = World(1)
   world.load(specimen)
-  for _ in 0..steps { world.step(kelvin, none, 250.0) }
+  for _ in 0..steps { world.step(kelvin, none, fast_pace) }
   world.lattice
 }
 
@@ -55,7 +55,7 @@ test "scattered gaps collect into a few holes, which are nearly hexagons" {
 
   var world = World(1)
   world.load(:sponge)
-  for step in 0..300 { world.step(900 - 2 * step, none, 250.0) }
+  for step in 0..300 { world.step(900 - 2 * step, none, fast_pace) }
   large = holes(world.lattice).filter(hole => hole.size >= 15)
   expect large.size < 30 and large.sum(hole => hole.size) > 400
 
@@ -65,14 +65,10 @@ test "scattered gaps collect into a few holes, which are nearly hexagons" {
   expect edge * 100 < least * 110
 }
 
-// A drag along a level line, in the short strokes that a pointer makes.
-fn drag(edit world: World, tool: Tool, from_x: Int, to_x: Int, y: F32) {
-  for x in from_x..to_x {
-    world.apply(tool, Stroke {
-      from: vec2(F32(x), y),
-      to: vec2(F32(x + 1), y),
-      radius: tool.radius,
-    })
+// A drag along a level line, in the short moves that a pointer makes. Each is `stride` atoms long.
+fn drag(edit world: World, tool: Tool, from_x: Int, to_x: Int, y: F32, stride: Int = 1) {
+  for stroke in drag_along(tool, y, F32(from_x), F32(to_x), (to_x - from_x) / stride) {
+    world.apply(tool, stroke)
   }
 }
 
@@ -99,18 +95,6 @@ test "Build takes a tall heap of chips from its top, and leaves none hanging" {
 
   drag(edit world, :build, 10, 120, 4)
   expect heap_top.count(site => world.lattice.has_atom(site)) == 0
-}
-
-type Across = Int where 0 <= it <= 128
-type Height = Int where 0 <= it <= 77
-data Job { tool: Tool, from: (Across, Height), to: (Across, Height), is_wide: Bool }
-
-fn Job.stroke(self) -> Stroke {
-  Stroke {
-    from: vec2(F32(@from.0), F32(77 - @from.1)),
-    to: vec2(F32(@to.0), F32(77 - @to.1)),
-    radius: @tool.radius * (if @is_wide { 2 } else { 1 }),
-  }
 }
 
 // The bed as README.md words it, followed from the atoms' moves alone. `heap` has the sites where
@@ -197,7 +181,7 @@ test "Build leaves a low wire alone after it's been warmed, but not after a new 
   drag(edit world, :build, 30, 70, 67)
   flame = Flame { at: vec2(50, 67), radius: 3, kelvin: 900 }
   cold = world.lattice
-  for _ in 0..60 { world.step(heat.cold, flame, 250.0) }
+  for _ in 0..60 { world.step(heat.cold, flame, fast_pace) }
   expect world.lattice != cold
 
   drag(edit world, :build, 0, 128, 4)
@@ -209,27 +193,18 @@ test "Build leaves a low wire alone after it's been warmed, but not after a new 
   expect world.lattice.homes.count(home => dish.row(home) > 65) == 0
 }
 
-// Presses at a site, and drags along its row in steps of two atoms.
-fn sweep(edit world: World, tool: Tool, row: Int, from_x: Int = 2, to_x: Int = 126) {
-  y = F32(row) * plane.row_height
-  for x in from_x..=to_x by 2 {
-    (from, to) = (vec2(F32(max(x - 2, from_x)), y), vec2(F32(x), y))
-    world.apply(tool, Stroke { from, to, radius: tool.radius })
-  }
-}
-
 test "chips don't pass through the ring's wall" {
   var world = World(1)
   world.load(:cutouts)
   [hole] = holes(world.lattice) else panic("Shapes has one hole")
-  for row in [8, 14, 20, 26, 32] { sweep(edit world, :carve, row) }
+  for row in [8, 14, 20, 26, 32] { drag(edit world, :carve, 2, 126, y_of(row), stride: 2) }
   expect hole.count(site => world.lattice.is_vacant(site)) == 90
 }
 
 test "a groove inside the bed doesn't fill in behind the tool" {
   var world = World(1)
-  sweep(edit world, :scratch, 86, from_x: 70, to_x: 110)
-  y = 86 * plane.row_height
+  y = y_of(86)
+  drag(edit world, :scratch, 70, 110, y, stride: 2)
   groove = sites_under(Stroke { from: vec2(70, y), to: vec2(110, y), radius: Tool.scratch.radius })
   expect groove.count(site => world.lattice.is_vacant(site)) == 121
 }
@@ -239,7 +214,7 @@ test "Build draws just as many atoms as were spare" {
   for (row, spare, drawn) in [(3, 577, 380), (7, 197, 197), (10, 0, 0)] {
     before = world.lattice
     expect world.bed.spares(before).size == spare
-    sweep(edit world, :build, row)
+    drag(edit world, :build, 2, 126, y_of(row), stride: 2)
     expect moved_atoms(before, world.lattice).size == drawn
   }
 }
@@ -268,20 +243,20 @@ test "Build takes the whole of a warmed heap, and no atom that's off it" {
   var world = World(1), landings = Set<dish.Site>()
   for row in [14, 20, 26, 32] {
     before = world.lattice
-    sweep(edit world, :carve, row)
+    drag(edit world, :carve, 2, 126, y_of(row), stride: 2)
     for home in world.lattice.homes {
       if not before.has_atom(home) { landings.add(home) }
     }
   }
 
-  for _ in 0..3 * steps_per_second { world.step(800, none, 250.0) }
-  while world.heat.coolest > heat.cold { world.step(heat.cold, none, 250.0) }
+  for _ in 0..3 * steps_per_second { world.step(800, none, fast_pace) }
+  while world.heat.coolest > heat.cold { world.step(heat.cold, none, fast_pace) }
   cooled = world.lattice
   bed_sites = dish.sites_where(site => landings.has(site) or dish.row(site) >= 76)
   expect dish.sites_where(site => world.bed.has(site)) == bed_sites
   expect dish.row(bed_sites[0]) < 72
 
-  for row in 3..=31 by 4 { sweep(edit world, :build, row) }
+  for row in 3..=31 by 4 { drag(edit world, :build, 2, 126, y_of(row), stride: 2) }
 
   expect dish.sites_where(site => world.bed.has(site) != (dish.row(site) >= 76)) == []
   expect bed_sites.count(site => world.lattice.has_atom(site)) == 0
