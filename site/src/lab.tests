@@ -110,6 +110,26 @@ test "a quench leaves a foam, and a slow cool from the same start heals the slab
   }
 }
 
+// The two cases punch in different places, and roll different dice.
+test "README.md's first experiment comes out as it says" {
+  set_time_limit(3m)
+  (seed, x, row) = each((u32(1), F32(72), 42), (u32(2), F32(64), 39))
+  var lab = Lab(seed)
+  lab.drag(:punch, row, from_x: x, to_x: x)
+  lab.end_press()
+  lab.run_through(quench)
+  Row { before: punched, after: foam, .. } = lab.latest()
+  expect punched.figures.bonds < 13_569 and punched.figures.holes == 4
+  expect 10_400 <= foam.figures.bonds <= 11_300
+  expect foam.figures.holes > 100 and foam.figures.pieces > 200
+
+  lab.bring_back(punched)
+  lab.run_through(slow_cool)
+  healed = lab.latest().after.figures
+  expect lab.latest().before == punched
+  expect healed.bonds > 13_400 and healed.holes < 10 and healed.pieces < 20
+}
+
 test "Before brings back a punched slab and its bed, after work on another specimen" {
   set_time_limit(2m)
   var lab = Lab(1)
